@@ -1,0 +1,79 @@
+// Handles one connection: it asks for a name, and then reads commands and sends the player's
+// outbox.
+import net
+import shared_state
+import tasks
+import server/listener
+import ./lobby { Shared }
+
+const max_line_size = 256
+const max_name_size = 16
+const named_idle_timeout = 30m  // A player may wait a good while for friends, or for a turn.
+
+pub const options: listener.Options = listener.Options {
+  shutdown_timeout: 4s,
+  files_per_connection: 0,
+  memory_per_connection: 160 << 10,  // one outbox that's being sent, and the next
+  limits: tasks.Limits { cpu: :per_slice(10s), memory: 4 << 20 },
+}
+
+// However the connection ends, even in a panic, this is dropped, and the player leaves the lobby.
+unique type Presence { name: Text } cleanup depart(name)
+
+fn depart(name: Str) {
+  shared_state.change(Shared, (state, _) => state.depart(name))
+}
+
+pub fn handle_connection(edit connection: listener.Connection) {
+  presence = ask_name(edit connection)
+  name = presence.name
+  connection.idle_timeout = named_idle_timeout
+  loop {
+    outbox = shared_state.change(Shared, (state, _) => state.take_outbox(name))
+    connection.send(outbox.text)
+    if outbox.is_last { return }
+
+    connection.mark_idle()
+    line = connection.read_line_or(
+      max_line_size,
+      lobby.output_added.derive_from_text(name),
+      () => shared_state.read(Shared, state => state.has_output(name)),
+    ) else continue
+
+    if line.trim() == "quit" { return connection.send("Goodbye.\n") }
+    connection.send("That isn't a command.\n")
+  }
+}
+
+fn ask_name(edit connection: listener.Connection) -> Presence {
+  connection.send("Over, Under, Hold\nWhat's your name, weaverbird?\n")
+  loop {
+    connection.mark_idle()
+    name = connection.read_line(max_line_size).trim().utf8_lossy().lower_ascii()
+    if not is_name(name) {
+      connection.send("A name is 1 to {max_name_size} letters or digits. What's yours?\n")
+    } else if shared_state.change(Shared, (state, tx) => state.arrive(edit tx, name)) {
+      return Presence { name }
+    } else {
+      connection.send("That name is taken. What's another?\n")
+    }
+  }
+}
+
+// Other players see a name, so it mustn't be able to pass for a message or to drive a terminal.
+fn is_name(text: Str) -> Bool {
+  1 <= text.size <= max_name_size and text.bytes.all(byte => byte is 'a'..='z' | '0'..='9')
+}
+
+// The listener calls this whenever a connection ends, unless handle_connection returned normally.
+pub fn send_goodbye(socket: net.Conn, reason: listener.EndReason) {
+  message = match reason {
+    :full => "The server is full. Try again later.\n"
+    :draining => "The server is shutting down. Goodbye.\n"
+    :idle => "You've been silent for too long. Goodbye.\n"
+    :too_long => "That line is too long. Goodbye.\n"
+    :stopped(_) | :closed | :aborted => return
+  }
+
+  _ = Net.write(socket, message)
+}
