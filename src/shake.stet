@@ -1,5 +1,5 @@
 // Shakes a nest, to find which loops stay. It's given only a Tangle, which has no owners.
-import ./tangle { Loop, Tangle, hoop }
+import ./tangle { Loop, Tangle, count_on_top, hoop }
 
 // Loops that each hold the next, beginning with the hoop.
 pub type Chain = List<Loop>
@@ -16,6 +16,7 @@ pub spec fn is_chain(nest: Tangle, chain: [Loop], end: Int) -> Bool {
 
 // Returns, for each loop, a shortest chain that keeps it up, or none if it falls.
 pub fn shake(nest: Tangle) -> List<Chain?> {
+  claim terminates
   claim result.size == nest.rings.size
 
   // A loop that stays comes with a true chain, and a loop that has any chain stays.
@@ -33,12 +34,15 @@ pub fn shake(nest: Tangle) -> List<Chain?> {
   chains[hoop] = [hoop]
   var reached: List<Loop> = [hoop], explored = 0
   while explored < reached.size {
+    decreases chains.count(found => found is none) + reached.size - explored
     invariant every strand, found in chains { (found is not none) == reached.has(strand) }
     invariant every done in reached[..explored] { keeps_partners(nest, chains, done) }
 
     holder = reached[explored]
     chain = copy chains[holder] else panic("a loop was reached without a chain")
+    spec work = chains.count(found => found is none) + reached.size
     for strand in 0..nest.rings.size {
+      invariant chains.count(found => found is none) + reached.size == work
       invariant every each, found in chains { (found is not none) == reached.has(each) }
       invariant every done in reached[..explored] { keeps_partners(nest, chains, done) }
       invariant reached[explored] == holder
@@ -64,6 +68,24 @@ pub fn shake(nest: Tangle) -> List<Chain?> {
   }
 
   chains
+}
+
+pub proof fn on_top_everywhere_falls(nest: Tangle, strand: Loop) {
+  require strand != hoop, strand < nest.rings.size
+  require every crossing in nest.crossings {
+    if crossing.involves(strand) { crossing.top == strand }
+  }
+
+  claim shake(nest)[strand] is none
+
+  prove every other: Loop { not nest.holds(other, strand) } by {
+    sum_same(
+      nest.crossings,
+      crossing => if crossing.joins(other, strand) { crossing.sign() } else { 0 },
+      crossing => if crossing.joins(strand, other) { crossing.sign_with(strand) } else { 0 },
+    )
+    prove count_on_top(nest.crossings, strand, other) == 0
+  }
 }
 
 // Whether every loop that `holder` holds has been given a chain.

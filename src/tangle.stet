@@ -51,12 +51,25 @@ pub fn Crossing.sign(self) -> Int {
   if @top is some(top) { @sign_with(top) } else { 0 }
 }
 
+// What some crossings of two loops would add up to if `upper` lay on top at every one.
+pub spec fn count_on_top(crossings: [Crossing], upper: Loop, lower: Loop) -> Int {
+  crossings.sum(crossing => if crossing.joins(upper, lower) {
+    crossing.sign_with(upper)
+  } else {
+    0
+  })
+}
+
 pub type Tangle { pub readonly rings: List<Ring>, pub readonly crossings: List<Crossing> = [] }
   claim @rings.size > 0
   claim every crossing in @crossings {
     crossing.across != crossing.down
       and crossing.across < @rings.size
       and crossing.down < @rings.size
+  }
+  // The loops are closed, so one leaves another as often as it enters it.
+  claim every upper: Loop {
+    every lower: Loop { count_on_top(@crossings, upper, lower) == 0 }
   }
   // Once a crossing is decided, it never changes.
   claim every method {
@@ -74,13 +87,26 @@ pub fn Tangle.lay(edit self, ring: Ring) -> Bool {
   newest = @rings.size
   var added = List<Crossing>()
   for earlier, other in @rings {
-    added.append(crossings_along_rows(earlier, other, newest, ring))
-    added.append(crossings_along_rows(newest, ring, earlier, other))
+    invariant every upper: Loop {
+      every lower: Loop { count_on_top(added, upper, lower) == 0 }
+    }
+
+    added.append(crossings_between(earlier, other, newest, ring))
   }
 
   @rings.push(ring)
   @crossings.append(added)
   true
+}
+
+fn crossings_between(a: Loop, ring_a: Ring, b: Loop, ring_b: Ring) -> List<Crossing> {
+  proved require a != b and not ring_a.grazes(ring_b)
+  claim every crossing in result { crossing.joins(a, b) and crossing.top is none }
+  claim every upper: Loop {
+    every lower: Loop { count_on_top(result, upper, lower) == 0 }
+  }
+
+  crossings_along_rows(a, ring_a, b, ring_b) + crossings_along_rows(b, ring_b, a, ring_a)
 }
 
 // Finds where the top and bottom of one ring cross the sides of another. By the right-hand rule, a
