@@ -161,3 +161,31 @@ pub fn Tangle.signed_count(self, a: Loop, b: Loop) -> Int {
 pub fn Tangle.linking_number(self, a: Loop, b: Loop) -> Int { @signed_count(a, b) / 2 }
 
 pub fn Tangle.holds(self, a: Loop, b: Loop) -> Bool { @linking_number(a, b) != 0 }
+
+// The positions in `crossings` where two loops meet.
+pub fn Tangle.meetings(self, a: Loop, b: Loop) -> List<Size> {
+  var found = List<Size>()
+  for index, crossing in @crossings {
+    if crossing.joins(a, b) { found.push(index) }
+  }
+
+  found
+}
+
+// The loops that cross this one, in order.
+pub fn Tangle.neighbors(self, strand: Loop) -> List<Loop> {
+  var found = List<Loop>()
+  for other in 0..@rings.size {
+    if @crossings.any(crossing => crossing.joins(strand, other)) { found.push(other) }
+  }
+
+  found
+}
+
+// Each two loops that cross, in the order of their crossings.
+pub fn Tangle.pairs(self) -> List<(Loop, Loop)> {
+  var found: List<(Loop, Loop)> =
+    @crossings.map(at => (min(at.across, at.down), max(at.across, at.down)))
+  found.dedup()
+  found
+}

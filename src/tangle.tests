@@ -34,6 +34,13 @@ test "a crossing is decided once, for one of its own loops" {
   expect nest.crossings[0].top == 1 and nest.undecided_count() == 5
 }
 
+test "each two loops that cross are listed as one pair" (seed: Int) {
+  nest = any_tangle(seed)
+  pairs = nest.pairs()
+  expect Set.of(pairs).size == pairs.size
+  expect pairs.sum(((a, b)) => nest.meetings(a, b).size) == nest.crossings.size
+}
+
 // The model below knows nothing of signs. It builds each loop as a curve in space, which rises
 // where the loop is on top and dips where it's underneath, and works out Gauss's linking integral.
 
