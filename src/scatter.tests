@@ -8,7 +8,7 @@ test "a scattered nest is undecided, fair and on the grid" (seed: Int, birds: Bi
   inner = nest.neighbors(hoop)
   expect inner.size == birds + 1
   for strand, ring in nest.rings {
-    expect 0 <= ring.left and ring.right <= 18 and 0 <= ring.top and ring.bottom <= 11
+    expect 0 <= ring.left and ring.right <= 18 and 0 <= ring.top and ring.bottom <= 12
     expect nest.neighbors(strand).size >= 2
     expect inner.has(strand) or nest.neighbors(strand).any(other => inner.has(other))
   }

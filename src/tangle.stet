@@ -22,6 +22,20 @@ pub fn Ring.grazes(self, other: Ring) -> Bool {
     or (shares_column and @top <= other.bottom and other.top <= @bottom)
 }
 
+// How many times two rings cross, if they don't graze.
+pub fn Ring.crossing_count(self, other: Ring) -> Int {
+  @rows_within(other) * other.columns_within(self)
+    + other.rows_within(self) * @columns_within(other)
+}
+
+fn Ring.rows_within(self, other: Ring) -> Int {
+  [@top, @bottom].count(row => other.top < row < other.bottom)
+}
+
+fn Ring.columns_within(self, other: Ring) -> Int {
+  [@left, @right].count(column => other.left < column < other.right)
+}
+
 pub type Sign = Int where it == 1 or it == -1
 
 // A point where the loop `across`, running along a row, meets `down`, running along a column.

@@ -39,6 +39,9 @@ test "each two loops that cross are listed as one pair" (seed: Int) {
   pairs = nest.pairs()
   expect Set.of(pairs).size == pairs.size
   expect pairs.sum(((a, b)) => nest.meetings(a, b).size) == nest.crossings.size
+  for (a, b) in pairs {
+    expect nest.meetings(a, b).size == nest.rings[a].crossing_count(nest.rings[b])
+  }
 }
 
 // The model below knows nothing of signs. It builds each loop as a curve in space, which rises
