@@ -1,0 +1,95 @@
+// One game: a nest, who secretly owns which loops, whose turn it is, and the scores.
+import random
+import ./scatter { BirdCount }
+import ./shake { Chain }
+import ./tangle { Loop, Refusal, Tangle, hoop }
+
+// A bird's place in the order of turns, from 0.
+pub type Seat = Size
+
+pub const inner_points = 1
+pub const outer_points = 2
+
+// A bird's own loops. The inner one crosses the hoop, and the outer one doesn't.
+pub data Hand { inner: Loop, outer: Loop }
+
+pub fn Hand.loops(self) -> List<Loop> { [@inner, @outer] }
+
+pub fn Hand.score(self, chains: [Chain?]) -> Int {
+  (if chains[@inner] is none { 0 } else { inner_points })
+    + (if chains[@outer] is none { 0 } else { outer_points })
+}
+
+pub type Game { pub readonly nest: Tangle, hands: List<Hand> } where hands.size > 0
+  // The deal is fixed, and a crossing that has been decided never changes.
+  claim every method { @hands == old @hands }
+  claim every method {
+    every i, crossing in old @nest.crossings {
+      i < @nest.crossings.size and (crossing.top is none or @nest.crossings[i] == crossing)
+    }
+  }
+
+// One inner loop and one outer loop go to nobody, so that even two birds have to guess.
+pub fn Game.deal(birds: BirdCount, take nest: Tangle, edit rng: random.Rng) -> Game {
+  var inner = nest.neighbors(hoop)
+  var outer = List<Loop>.filled_by(nest.rings.size, strand => strand)
+  outer.retain(strand => strand != hoop and not inner.has(strand))
+  rng.shuffle(edit inner)
+  rng.shuffle(edit outer)
+  Game {
+    nest,
+    hands: List.filled_by(birds, seat => Hand { inner: inner[seat], outer: outer[seat] }),
+  }
+}
+
+pub fn Game.hand(self, seat: Seat) -> Hand { @hands[seat] }
+
+fn Game.decided_count(self) -> Size { @nest.crossings.count(crossing => crossing.top is not none) }
+
+// Returns none once every crossing is decided. The first turn is one crossing, and the rest are
+// two. NOTES.md says why.
+pub fn Game.seat_to_move(self) -> Seat? {
+  claim (result is none) == every crossing in @nest.crossings { crossing.top is not none }
+  claim if result is some(seat) { seat < @hands.size }
+
+  if @nest.undecided_count() == 0 { return none }
+  (@decided_count() + 1) / 2 % @hands.size
+}
+
+pub fn Game.moves_left_in_turn(self) -> Int {
+  min(1 + @decided_count() % 2, @nest.undecided_count())
+}
+
+// Puts the loop `top` on top at the crossing whose position is `index`.
+pub data Move { index: Int, top: Loop }
+
+pub data NotYourTurn {}
+
+pub fn Game.play(edit self, seat: Seat, move: Move) fails NotYourTurn | Refusal {
+  // Whether a move is allowed, and what it does, don't depend on who owns any loop.
+  claim succeeds
+    == ((old self).seat_to_move() == seat
+      and 0 <= move.index < old @nest.crossings.size
+      and old @nest.crossings[move.index].top is none
+      and old @nest.crossings[move.index].involves(move.top))
+  claim if fails { identical(self, old self) }
+  claim if succeeds {
+    every i, crossing in old @nest.crossings {
+      @nest.crossings[i]
+        == if i == move.index { tangle.Crossing { ..crossing, top: move.top } } else { crossing }
+    }
+  }
+
+  if @seat_to_move() != seat { fail NotYourTurn {} }
+  @nest.decide(move.index, move.top)
+}
+
+// The seats with the most points, or nobody if all of the birds' loops fell.
+pub fn winners(scores: [Int]) -> List<Seat> {
+  var found = List<Seat>()
+  for seat, score in scores {
+    if score > 0 and scores.all(other => other <= score) { found.push(seat) }
+  }
+
+  found
+}
