@@ -1,0 +1,86 @@
+// A computer bird. It's given the nest and its own loops, so it knows no more than a player does.
+import random
+import ./game { Hand, Move, inner_points, outer_points }
+import ./tangle { Loop, Tangle, hoop }
+
+// Any other loop may be nobody's, so the bird cares this many times more about its own.
+const own_weight = 3
+
+// The bird imagines 64 ways for the game to end at random, and keeps a bit for each.
+type Endings = u64
+
+data Pair { a: Loop, b: Loop, undecided: List<Size>, holds_in: Endings }
+
+// Settles the pair that matters most, if there's one that it can finish this turn. Otherwise the
+// next bird may finish what it starts, so it starts the pair that matters least.
+pub fn choose_move(nest: Tangle, hand: Hand, moves_left: Int, edit rng: random.Rng) -> Move {
+  require nest.undecided_count() > 0
+
+  var pairs = nest.pairs().map(((a, b)) => imagine(nest, a, b, edit rng))
+  rng.shuffle(edit pairs)
+  weights = loop_weights(nest, hand)
+  options = pairs
+    .filter(pair => not pair.undecided.is_empty())
+    .map(pair => (pair, gain_if_held(pairs, pair, weights)))
+  within_reach = options.filter(((pair, _)) => pair.undecided.size <= moves_left)
+  (pair, gain) = within_reach.max_by(((_, gain)) => gain.abs())
+    else options.min_by(((_, gain)) => gain.abs())
+    else panic("an undecided crossing isn't in any pair")
+
+  // The further a pair's count is from zero, the likelier it is to hold.
+  index = pair.undecided[0]
+  so_far = nest.signed_count(pair.a, pair.b)
+  if so_far == 0 {
+    return Move { index, top: if rng.chance(0.5) { pair.a } else { pair.b } }
+  }
+
+  does_a_tighten = nest.crossings[index].sign_with(pair.a) == so_far.sign()
+  Move { index, top: if does_a_tighten == (gain >= 0) { pair.a } else { pair.b } }
+}
+
+fn imagine(nest: Tangle, a: Loop, b: Loop, edit rng: random.Rng) -> Pair {
+  undecided = nest.meetings(a, b).filter(index => nest.crossings[index].top is none)
+  so_far = nest.signed_count(a, b)
+  var holds_in: Endings = 0
+  for ending in 0..64 {
+    total = so_far + undecided.sum(_ => 2 * rng.below(2) - 1)
+    if total != 0 { holds_in |= u64(1) << ending }
+  }
+
+  Pair { a, b, undecided, holds_in }
+}
+
+// How much the bird wants each loop to stay. It wants the others' loops to fall.
+fn loop_weights(nest: Tangle, hand: Hand) -> List<Int> {
+  inner = nest.neighbors(hoop)
+  List.filled_by(nest.rings.size, strand => {
+    points = if inner.has(strand) { inner_points } else { outer_points }
+    if hand.loops().has(strand) { own_weight * points } else { -points }
+  })
+}
+
+// How much better the endings are for the bird if this pair holds than if it slips.
+fn gain_if_held(pairs: [Pair], pair: Pair, weights: [Int]) -> Int {
+  worth(with_holds(pairs, pair, u64.max_value()), weights)
+    - worth(with_holds(pairs, pair, 0), weights)
+}
+
+fn with_holds(pairs: [Pair], changed: Pair, holds_in: Endings) -> List<(Loop, Loop, Endings)> {
+  pairs.map(pair => (pair.a, pair.b, if pair == changed { holds_in } else { pair.holds_in }))
+}
+
+// Shakes all 64 endings at once, and adds up the weights of the loops that stay.
+fn worth(holds: [(Loop, Loop, Endings)], weights: [Int]) -> Int {
+  var stays_in = List<Endings>.filled(weights.size, 0)
+  stays_in[hoop] = u64.max_value()
+  for _ in 1..weights.size {
+    for (a, b, holds_in) in holds {
+      stays_in[a] |= stays_in[b] & holds_in
+      stays_in[b] |= stays_in[a] & holds_in
+    }
+  }
+
+  var total = 0
+  for strand, endings in stays_in { total += weights[strand] * Int(endings.count_ones()) }
+  total
+}
