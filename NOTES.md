@@ -6,8 +6,9 @@ SPEC.md is a short brief, so these were decided here. The owner may want them ot
 - **How many crossings make a turn?** Two, except that the first turn is one. Whoever decides the
   last crossing of a pair decides whether it holds, and every pair crosses an even number of times.
   So with one crossing a turn, the second of two players could settle every pair in the nest.
-- **Who wins?** Each player owns one loop that crosses the hoop, worth 1 point if it stays, and one
-  that doesn't, worth 2. The most points win, and a tie is shared.
+- **Who wins?** Each player owns one loop that crosses the hoop and one that doesn't. A loop that
+  stays scores a point for each hold in its shortest chain, the most points win, and a tie is
+  shared. With fixed points for staying, nearly every game between two computer birds was a tie.
 
 ## Rules that must always hold
 1. A loop stays exactly when a chain of holding pairs joins it to the hoop. Two loops hold when

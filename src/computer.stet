@@ -1,10 +1,7 @@
-// A computer bird. It's given the nest and its own loops, so it knows no more than a player does.
+// A computer bird. It's given only its seat's View, so it knows no more than a player does.
 import random
-import ./game { Hand, Move, inner_points, outer_points }
+import ./game { Hand, Move, View }
 import ./tangle { Loop, Tangle, hoop }
-
-// Any other loop may be nobody's, so the bird cares this many times more about its own.
-const own_weight = 3
 
 // The bird imagines 64 ways for the game to end at random, and keeps a bit for each.
 type Endings = u64
@@ -13,12 +10,13 @@ data Pair { a: Loop, b: Loop, undecided: List<Size>, holds_in: Endings }
 
 // Settles the pair that matters most, if there's one that it can finish this turn. Otherwise the
 // next bird may finish what it starts, so it starts the pair that matters least.
-pub fn choose_move(nest: Tangle, hand: Hand, moves_left: Int, edit rng: random.Rng) -> Move {
-  require nest.undecided_count() > 0
+pub fn choose_move(view: View, edit rng: random.Rng) -> Move {
+  require view.nest.undecided_count() > 0
 
+  View { nest, hand, birds, moves_left } = view
   var pairs = nest.pairs().map(((a, b)) => imagine(nest, a, b, edit rng))
   rng.shuffle(edit pairs)
-  weights = loop_weights(nest, hand)
+  weights = loop_weights(nest, hand, birds)
   options = pairs
     .filter(pair => not pair.undecided.is_empty())
     .map(pair => (pair, gain_if_held(pairs, pair, weights)))
@@ -50,13 +48,10 @@ fn imagine(nest: Tangle, a: Loop, b: Loop, edit rng: random.Rng) -> Pair {
   Pair { a, b, undecided, holds_in }
 }
 
-// How much the bird wants each loop to stay. It wants the others' loops to fall.
-fn loop_weights(nest: Tangle, hand: Hand) -> List<Int> {
-  inner = nest.neighbors(hoop)
-  List.filled_by(nest.rings.size, strand => {
-    points = if inner.has(strand) { inner_points } else { outer_points }
-    if hand.loops().has(strand) { own_weight * points } else { -points }
-  })
+// What a point for each loop is worth to a bird that wants to outscore its average rival. If there
+// are n birds, any other loop is a given rival's one time in n.
+fn loop_weights(nest: Tangle, hand: Hand, birds: Int) -> List<Int> {
+  List.filled_by(nest.rings.size, strand => if hand.loops().has(strand) { birds } else { -1 })
 }
 
 // How much better the endings are for the bird if this pair holds than if it slips.
@@ -69,18 +64,22 @@ fn with_holds(pairs: [Pair], changed: Pair, holds_in: Endings) -> List<(Loop, Lo
   pairs.map(pair => (pair.a, pair.b, if pair == changed { holds_in } else { pair.holds_in }))
 }
 
-// Shakes all 64 endings at once, and adds up the weights of the loops that stay.
+// Shakes all 64 endings at once, and adds up the weighted points of the loops that stay.
 fn worth(holds: [(Loop, Loop, Endings)], weights: [Int]) -> Int {
   var stays_in = List<Endings>.filled(weights.size, 0)
   stays_in[hoop] = u64.max_value()
-  for _ in 1..weights.size {
+  var total = 0
+  for points in 1..weights.size {
+    before = copy stays_in
     for (a, b, holds_in) in holds {
-      stays_in[a] |= stays_in[b] & holds_in
-      stays_in[b] |= stays_in[a] & holds_in
+      stays_in[a] |= before[b] & holds_in
+      stays_in[b] |= before[a] & holds_in
+    }
+
+    for strand, endings in stays_in {
+      total += weights[strand] * points * Int((endings & ~before[strand]).count_ones())
     }
   }
 
-  var total = 0
-  for strand, endings in stays_in { total += weights[strand] * Int(endings.count_ones()) }
   total
 }

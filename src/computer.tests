@@ -6,8 +6,9 @@ import ./shake
 test "a computer bird hooks its own loop, and drops one that isn't" (seed: Int) {
   var rng = random.new(seed)
   nest = decided(row_of_four(), [0, 1, 1, 2, 2])
-  expect choose_move(nest, Hand { inner: 1, outer: 3 }, 1, edit rng) == Move { index: 5, top: 3 }
-  expect choose_move(nest, Hand { inner: 1, outer: 2 }, 1, edit rng) == Move { index: 5, top: 2 }
+  outer: Loop = each(2, 3)
+  view = View { nest, hand: Hand { inner: 1, outer }, birds: 2, moves_left: 1 }
+  expect choose_move(view, edit rng) == Move { index: 5, top: outer }
 }
 
 // Plays a whole game and returns its winners. The bird in `careless_seat` plays at random.
@@ -19,7 +20,7 @@ fn play_out(birds: BirdCount, seed: Int, careless_seat: Seat?) -> List<Seat> {
     move = if seat == careless_seat {
       careless_move(sample.nest, edit rng)
     } else {
-      choose_move(sample.nest, sample.hand(seat), sample.moves_left_in_turn(), edit rng)
+      choose_move(sample.view(seat), edit rng)
     }
 
     sample.play(seat, move)
@@ -46,10 +47,11 @@ test "thought beats chance, from either seat" {
     > 4 * results.count(seats => seats == [careless])
 }
 
-test "no seat wins twice as often as another" {
+test "many games have one winner, and no seat wins twice as often as another" {
   set_time_limit(120s)
   birds: BirdCount = each(2, 3, 4)
   results = List.filled_by(150, seed => play_out(birds, seed, none))
+  expect results.count(seats => seats.size == 1) > results.size * 2 / 5
   wins = List.filled_by(birds, seat => results.count(seats => seats.has(seat)))
   expect wins.all(most => wins.all(fewest => most < 2 * fewest))
 }

@@ -7,18 +7,17 @@ import ./tangle { Loop, Refusal, Tangle, hoop }
 // A bird's place in the order of turns, from 0.
 pub type Seat = Size
 
-pub const inner_points = 1
-pub const outer_points = 2
-
 // A bird's own loops. The inner one crosses the hoop, and the outer one doesn't.
 pub data Hand { inner: Loop, outer: Loop }
 
 pub fn Hand.loops(self) -> List<Loop> { [@inner, @outer] }
 
-pub fn Hand.score(self, chains: [Chain?]) -> Int {
-  (if chains[@inner] is none { 0 } else { inner_points })
-    + (if chains[@outer] is none { 0 } else { outer_points })
+// A loop that stays scores a point for each hold in its shortest chain. NOTES.md says why.
+pub fn points(found: Chain?) -> Int {
+  if found is some(chain) { chain.size - 1 } else { 0 }
 }
+
+pub fn Hand.score(self, chains: [Chain?]) -> Int { points(chains[@inner]) + points(chains[@outer]) }
 
 pub type Game { pub readonly nest: Tangle, hands: List<Hand> } where hands.size > 0
   // The deal is fixed, and a crossing that has been decided never changes.
@@ -58,6 +57,13 @@ pub fn Game.seat_to_move(self) -> Seat? {
 
 pub fn Game.moves_left_in_turn(self) -> Int {
   min(1 + @decided_count() % 2, @nest.undecided_count())
+}
+
+// All that one bird may know while the game lasts.
+pub data View { nest: Tangle, hand: Hand, birds: Int, moves_left: Int }
+
+pub fn Game.view(self, seat: Seat) -> View {
+  View { nest: @nest, hand: @hands[seat], birds: @hands.size, moves_left: @moves_left_in_turn() }
 }
 
 // Puts the loop `top` on top at the crossing whose position is `index`.

@@ -46,7 +46,7 @@ test "a refused move doesn't use up the turn" {
   expect sample.seat_to_move() == 1 and sample.moves_left_in_turn() == 2
 }
 
-test "an inner loop that stays scores 1, and an outer one 2" {
+test "a loop scores a point for each hold between it and the hoop" {
   chains = shake.shake(decided(row_of_four(), [0, 1, 1, 2, 2, 2]))
   expect Hand { inner: 1, outer: 2 }.score(chains) == 3
   expect Hand { inner: 1, outer: 3 }.score(chains) == 1
