@@ -2,20 +2,32 @@
 // state stays as it was and the other connections carry on.
 import shared_state { SharedState, Table, Tx, Visitor }
 import tasks
+import ./command { Command, Rejected }
+import ./room { Notice, Room }
 
 const max_outbox_size = 64 << 10  // A player who falls further behind than this is disconnected.
+const max_rooms_listed = 20
 pub const output_added = tasks.Notify.new()
 
 // What a player has yet to be sent. If `is_last` is set, the connection ends after that.
 pub data Outbox { text: Text = "", is_last: Bool = false }
 
-data Player { outbox: Outbox = Outbox {} }
+data Player { outbox: Outbox = Outbox {}, room: Size? = none }
 
 pub shared port Shared = SharedState<Lobby>
 
-pub type Lobby { players: Table<Text, Player> = Table() }
+// A room is removed with its last member, so the listener's limit on connections bounds both
+// tables.
+pub type Lobby {
+  players: Table<Text, Player> = Table(),
+  rooms: Table<Size, Room> = Table(),
+  rooms_opened: Size = 0,
+}
 
-fn Lobby.visit_tables(edit self, edit visitor: Visitor) { @players.visit(edit visitor) }
+fn Lobby.visit_tables(edit self, edit visitor: Visitor) {
+  @players.visit(edit visitor)
+  @rooms.visit(edit visitor)
+}
 
 pub fn new() -> SharedState<Lobby> { shared_state.new(Lobby {}, Lobby.visit_tables) }
 
@@ -23,11 +35,89 @@ pub fn new() -> SharedState<Lobby> { shared_state.new(Lobby {}, Lobby.visit_tabl
 pub fn Lobby.arrive(edit self, edit tx: Tx, name: Str) -> Bool {
   if @players.has(name) { return false }
   @players.put(name, Player {})
-  @tell(edit tx, name, "Hello, {name}.")
+  @tell(edit tx, name, "Hello, {name}.\n{command.help_text}")
   true
 }
 
-pub fn Lobby.depart(edit self, name: Str) { @players.remove(name) }
+pub fn Lobby.depart(edit self, edit tx: Tx, name: Str) {
+  if @players.at(name).room is some(number) { @leave_room(edit tx, name, number) }
+  @players.remove(name)
+}
+
+pub fn Lobby.run(edit self, edit tx: Tx, name: Str, order: Command) fails Rejected {
+  match order {
+    :help => @tell(edit tx, name, command.help_text)
+    :list => @tell(edit tx, name, @room_list())
+    :new => {
+      number = @open_room()
+      @enter_room(edit tx, name, number)
+      @tell(edit tx, name, "You're in room {number}. Friends can type: join {number}")
+    }
+    :join(number) => {
+      @enter_room(edit tx, name, number)
+      @tell(edit tx, name, "You're in room {number}: {@rooms.at(number).members.join(", ")}.")
+    }
+    :leave => {
+      number = @room_of(name)
+      @leave_room(edit tx, name, number)
+      @tell(edit tx, name, "You've left room {number}.")
+    }
+    :quit => {
+      @tell(edit tx, name, "Goodbye.")
+      @players.at_to_edit(name).outbox.is_last = true
+    }
+  }
+}
+
+fn Lobby.room_of(self, name: Str) -> Size fails Rejected {
+  @players.at(name).room else fail Rejected { message: "You aren't in a room." }
+}
+
+fn Lobby.room_list(self) -> Text {
+  numbers = @rooms.keys_where((_, found) => found.has_free_seat()).sorted()
+  if numbers.is_empty() { return "No room has a free seat. Type new to open one." }
+  var lines = numbers.last_items(max_rooms_listed)
+    .map(number => "Room {number}: {@rooms.at(number).members.join(", ")}")
+  if numbers.size > lines.size {
+    lines.push("Older rooms not shown: {numbers.size - lines.size}")
+  }
+
+  lines.join("\n")
+}
+
+fn Lobby.open_room(edit self) -> Size {
+  @rooms_opened += 1
+  @rooms.put(@rooms_opened, Room())
+  @rooms_opened
+}
+
+fn Lobby.enter_room(edit self, edit tx: Tx, name: Str, number: Size) fails Rejected {
+  if @players.at(name).room is some(current) {
+    fail Rejected { message: "You're already in room {current}. Type leave first." }
+  }
+
+  if not @rooms.has(number) { fail Rejected { message: "There's no room {number}." } }
+  @change_room(edit tx, number, (place, notices) => place.join(edit notices, name))
+  @players.at_to_edit(name).room = number
+}
+
+fn Lobby.leave_room(edit self, edit tx: Tx, name: Str, number: Size) {
+  @players.at_to_edit(name).room = none
+  @change_room(edit tx, number, (place, notices) => place.leave(edit notices, name))
+  if @rooms.at(number).members.is_empty() { @rooms.remove(number) }
+}
+
+// Changes a room, and delivers what it has to tell its members.
+fn Lobby.change_room<E>(
+  edit self,
+  edit tx: Tx,
+  number: Size,
+  change: fn(edit Room, edit List<Notice>) fails E,
+) fails E {
+  var notices = List<Notice>()
+  change(edit @rooms.at_to_edit(number), edit notices)
+  for notice in notices { @tell(edit tx, notice.to, notice.text) }
+}
 
 // Queues one or more lines for a player. It never waits, so a slow reader delays nobody else.
 pub fn Lobby.tell(edit self, edit tx: Tx, name: Str, lines: Str) {

@@ -69,3 +69,38 @@ test "a shutdown says goodbye, and doesn't wait for an idle player" with scenari
     expect receive("ann") == "The server is shutting down. Goodbye.\n"
   })
 }
+
+test "a mistyped, blank or overlong line leaves a player connected" with scenarios {
+  with_server(() => {
+    arrive("ann")
+    expect send("ann", "fly\n\n") == "That isn't a command. Type help for the list.\n"
+    expect send("ann", "x".repeat(5000) + "\n") == "That line is too long.\n"
+    expect send("ann", "help\n").starts_with("Commands:")
+  })
+}
+
+test "players open, list, join and leave rooms" with scenarios {
+  with_server(() => {
+    for name in ["ann", "bob"] { arrive(name) }
+    expect send("bob", "join 1\nleave\n") == "There's no room 1.\nYou aren't in a room.\n"
+    expect send("ann", "new\n") == "You're in room 1. Friends can type: join 1\n"
+    expect send("ann", "new\n") == "You're already in room 1. Type leave first.\n"
+    expect send("bob", "list\njoin 1\n") == "Room 1: ann\nYou're in room 1: ann, bob.\n"
+    expect receive("ann") == "bob has joined.\n"
+
+    close("ann")
+    expect receive("bob") == "ann has left.\n"
+    expect send("bob", "leave\n") == "You've left room 1.\n"
+    expect send("bob", "list\n") == "No room has a free seat. Type new to open one.\n"
+  })
+}
+
+test "of five players who join at once, three get the free seats" with scenarios {
+  with_server(() => {
+    for i in 0..6 { arrive("p{i}") }
+    _ = send("p5", "new\n")
+    replies = simulate(only: [], () => tasks.map_index(5, i => send("p{i}", "join 1\n")))
+    expect replies.count(reply => reply.starts_with("You're in room 1")) == 3
+    expect replies.count(reply => reply == "That room is full.\n") == 2
+  })
+}

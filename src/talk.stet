@@ -4,6 +4,7 @@ import net
 import shared_state
 import tasks
 import server/listener
+import ./command
 import ./lobby { Shared }
 
 const max_line_size = 256
@@ -21,7 +22,7 @@ pub const options: listener.Options = listener.Options {
 unique type Presence { name: Text } cleanup depart(name)
 
 fn depart(name: Str) {
-  shared_state.change(Shared, (state, _) => state.depart(name))
+  shared_state.change(Shared, (state, tx) => state.depart(edit tx, name))
 }
 
 pub fn handle_connection(edit connection: listener.Connection) {
@@ -34,15 +35,38 @@ pub fn handle_connection(edit connection: listener.Connection) {
     if outbox.is_last { return }
 
     connection.mark_idle()
-    line = connection.read_line_or(
-      max_line_size,
-      lobby.output_added.derive_from_text(name),
-      () => shared_state.read(Shared, state => state.has_output(name)),
-    ) else continue
-
-    if line.trim() == "quit" { return connection.send("Goodbye.\n") }
-    connection.send("That isn't a command.\n")
+    line = wait_for_line(edit connection, name) else continue
+    if not line.is_blank() { run_line(name, line) }
   }
+}
+
+// Returns none if there's output to send first.
+fn wait_for_line(edit connection: listener.Connection, name: Str) -> Text? {
+  line = connection.read_line_or(
+    max_line_size,
+    lobby.output_added.derive_from_text(name),
+    () => shared_state.read(Shared, state => state.has_output(name)),
+  ) catch :too_long {
+    // A stray paste shouldn't cost a player the game.
+    connection.skip_line()
+    tell(name, "That line is too long.")
+    none
+  }
+
+  (try line).utf8_lossy()
+}
+
+fn run_line(name: Str, line: Str) {
+  shared_state.change(
+    Shared,
+    (state, tx) => state.run(edit tx, name, command.parse(line)),
+  ) catch e {
+    tell(name, e.message)
+  }
+}
+
+fn tell(name: Str, lines: Str) {
+  shared_state.change(Shared, (state, tx) => state.tell(edit tx, name, lines))
 }
 
 fn ask_name(edit connection: listener.Connection) -> Presence {
