@@ -1,12 +1,32 @@
 // What a player can type.
+import ./picture
+import ./scatter { BirdCount }
+import ./tangle { Loop }
 
-pub type Command = help | list | new | join(room: Size) | leave | quit
+pub type Command =
+  | help
+  | list
+  | new
+  | join(room: Size)
+  | leave
+  | start(BirdCount?)
+  | look
+  | decide(Choice)
+  | quit
+
+// Puts `strand` over or under the other loop at the crossing that's shown with this number.
+pub data Choice { number: Size, strand: Loop, is_over: Bool }
 
 // A command that can't be carried out, with what to tell the player.
 pub data Rejected { message: Text }
 
 pub const help_text = """
   Commands:
+    start       start a game with those in your room, or against the computer
+    start 4     the same for 2, 3 or 4 birds, with the computer in empty seats
+    over 7 B    put loop B on top at crossing 7 (or just: 7 B)
+    under 7 B   put loop B underneath at crossing 7
+    look        show the nest again
     new         open a room for friends to join
     list        show the rooms that have a free seat
     join 3      go into room 3
@@ -23,12 +43,30 @@ pub fn parse(line: Str) -> Command fails Rejected {
     ["join", number] => :join(parse_number(number) else fail usage("join 3"))
     ["join", ..] => fail usage("join 3")
     ["leave"] => :leave
+    ["start"] => :start(none)
+    ["start", birds] => :start(parse_birds(birds) else fail usage("start 2, start 3 or start 4"))
+    ["look"] => :look
+    ["over", number, strand] => parse_choice(number, strand, true) else fail usage("over 7 B")
+    ["over", ..] => fail usage("over 7 B")
+    ["under", number, strand] => parse_choice(number, strand, false) else fail usage("under 7 B")
+    ["under", ..] => fail usage("under 7 B")
     ["quit"] => :quit
+    [number, strand] if parse_choice(number, strand, true) is some(choice) => choice
     else => fail Rejected { message: "That isn't a command. Type help for the list." }
   }
 }
 
 fn parse_number(word: Str) -> Size? { Size.of(try word.parse_digits(10)) }
+
+fn parse_birds(word: Str) -> BirdCount? { BirdCount.of(try parse_number(word)) }
+
+fn parse_choice(number: Str, strand: Str, is_over: Bool) -> Command? {
+  :decide(Choice {
+    number: try parse_number(number),
+    strand: try picture.loop_named(strand),
+    is_over,
+  })
+}
 
 fn usage(example: Str) -> Rejected { Rejected { message: "Write it like this: {example}" } }
 
@@ -37,3 +75,8 @@ expect parse("join") fails usage("join 3")
 expect parse("join -1") fails usage("join 3")
 expect parse("join 99999999999999999999") fails usage("join 3")
 expect parse("new game") fails Rejected { .. }
+expect parse("start 4") == :start(4)
+expect parse("start 5") fails usage("start 2, start 3 or start 4")
+expect parse("7 b") == :decide(Choice { number: 7, strand: 2, is_over: true })
+expect parse("under 7 O") == :decide(Choice { number: 7, strand: 0, is_over: false })
+expect parse("over 7 z") fails usage("over 7 B")

@@ -3,7 +3,8 @@
 import shared_state { SharedState, Table, Tx, Visitor }
 import tasks
 import ./command { Command, Rejected }
-import ./room { Notice, Room }
+import ./room { Room }
+import ./round { Notice }
 
 const max_outbox_size = 64 << 10  // A player who falls further behind than this is disconnected.
 const max_rooms_listed = 20
@@ -61,6 +62,19 @@ pub fn Lobby.run(edit self, edit tx: Tx, name: Str, order: Command) fails Reject
       number = @room_of(name)
       @leave_room(edit tx, name, number)
       @tell(edit tx, name, "You've left room {number}.")
+    }
+    :start(birds) => {
+      if @players.at(name).room is none { @enter_room(edit tx, name, @open_room()) }
+      @change_room(edit tx, @room_of(name), (place, notices) => place.start(edit notices, birds))
+    }
+    :look =>
+      @change_room(edit tx, @room_of(name), (place, notices) => place.look(edit notices, name))
+    :decide(choice) => {
+      @change_room(
+        edit tx,
+        @room_of(name),
+        (place, notices) => place.play(edit notices, name, choice),
+      )
     }
     :quit => {
       @tell(edit tx, name, "Goodbye.")

@@ -104,3 +104,83 @@ test "of five players who join at once, three get the free seats" with scenarios
     expect replies.count(reply => reply == "That room is full.\n") == 2
   })
 }
+
+// Puts ann and bob in a room and starts their game. Returns their names in the order of turns.
+fn start_pair() -> (Text, Text) {
+  for name in ["ann", "bob"] { arrive(name) }
+  _ = send("ann", "new\n")
+  _ = send("bob", "join 1\n")
+  opening = send("ann", "start\n")
+  expect receive("bob").contains("Your secret loops are")
+  if opening.contains("Order of turns: ann, bob.") { ("ann", "bob") } else { ("bob", "ann") }
+}
+
+// Makes the move that the prompt suggests for as long as it's this player's turn.
+fn take_turns(name: Str) -> Text {
+  var heard = send(name, "look\n")
+  while heard.lines().last()?.cut_text("For example: ").1 is some(example) {
+    heard = send(name, "{example}\n")
+  }
+
+  heard
+}
+
+test "a lone player plays the computer to the end, and can play again" with scenarios {
+  with_server(() => {
+    arrive("ann")
+    expect send("ann", "start 4\n").contains("robo-3")
+    expect take_turns("ann").ends_with("Type start to play again.\n")
+    expect send("ann", "look\n") == "No game has started. Type start to begin one.\n"
+    expect send("ann", "start\n").contains("The grass is scattered.")
+  })
+}
+
+test "two players take turns, and hear the same ending" with scenarios {
+  with_server(() => {
+    (first, second) = start_pair()
+    for _ in 0..6 {
+      expect take_turns(first).ends_with("It's {second}'s turn.\n")
+      expect take_turns(second).ends_with("It's {first}'s turn.\n")
+    }
+
+    _ = receive(first)
+    ending = take_turns(first)
+    expect ending.contains("The wind shakes the nest") and receive(second) == ending
+  })
+}
+
+test "a game that has started can't be joined or started again" with scenarios {
+  with_server(() => {
+    _ = start_pair()
+    arrive("cy")
+    expect send("cy", "join 1\n") == "That room is in the middle of a game.\n"
+    expect send("bob", "start\n") == "The game has already started.\n"
+  })
+}
+
+test "when two players claim one crossing at once, it's decided once" with scenarios {
+  with_server(() => {
+    (first, second) = start_pair()
+    names = [first, second]
+    lines = ["over 1 O\n", "under 1 O\n"]
+    replies = simulate(only: [], () => tasks.map_index(2, i => send(names[i], lines[i])))
+    for i, reply in replies {
+      heard = reply + receive(names[i])
+      expect heard.count(" puts ") == 1 and heard.contains("{first} puts O over A at 1.")
+    }
+  })
+}
+
+test "the computer takes over from a player who's cut off" with scenarios {
+  with_server(() => {
+    (first, second) = start_pair()
+    (leaver, stayer) = each((first, second), (second, first))
+    close(leaver)
+    expect receive(stayer)
+      .starts_with("{leaver} has left.\nrobo-for-{leaver} takes over the seat.\n")
+
+    // Whoever takes the name next doesn't get the seat.
+    expect send("newcomer", "{leaver}\nlook\n").ends_with("You aren't in a room.\n")
+    expect take_turns(stayer).contains("robo-for-{leaver} owned")
+  })
+}

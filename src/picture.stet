@@ -115,7 +115,8 @@ fn counted(crossing: Crossing, top: Loop) -> Text {
   "{letter(top)}{if crossing.sign_with(top) > 0 { "+" } else { "-" }}"
 }
 
-fn outlook(nest: Tangle, a: Loop, b: Loop) -> Text {
+// Whether two loops hold, or what would make them.
+pub fn outlook(nest: Tangle, a: Loop, b: Loop) -> Text {
   match nest.meetings(a, b).filter(index => nest.crossings[index].top is none) {
     [] => if nest.holds(a, b) { "HOLDS (link {nest.linking_number(a, b)})" } else { "slips" }
     [last] => {

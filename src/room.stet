@@ -1,10 +1,11 @@
-// A room of players. Its methods use no socket. They add what each player is told to `notices`.
-import ./command { Rejected }
-import ./scatter { max_birds }
+// A room of players, who play one game after another. Its methods use no socket. They add what each
+// player is told to `notices`.
+import ./command { Choice, Rejected }
+import ./round { Notice, Round }
+import ./scatter { BirdCount, max_birds }
 
-pub data Notice { to: Text, text: Text }
-
-pub type Room { pub readonly members: List<Text> = [] }
+// While there's a round, every member has a seat in it.
+pub type Room { pub readonly members: List<Text> = [], round: Round? = none }
 
 pub fn Room.new() -> Room { Room {} }
 
@@ -12,9 +13,13 @@ fn Room.tell_all(self, edit notices: List<Notice>, text: Str) {
   for name in @members { notices.push(Notice { to: name, text }) }
 }
 
-pub fn Room.has_free_seat(self) -> Bool { @members.size < max_birds }
+pub fn Room.has_free_seat(self) -> Bool { @round is none and @members.size < max_birds }
 
 pub fn Room.join(edit self, edit notices: List<Notice>, name: Str) fails Rejected {
+  if @round is not none {
+    fail Rejected { message: "That room is in the middle of a game." }
+  }
+
   if not @has_free_seat() { fail Rejected { message: "That room is full." } }
   @tell_all(edit notices, "{name} has joined.")
   @members.push(name)
@@ -23,4 +28,35 @@ pub fn Room.join(edit self, edit notices: List<Notice>, name: Str) fails Rejecte
 pub fn Room.leave(edit self, edit notices: List<Notice>, name: Str) {
   @members.retain(member => member != name)
   @tell_all(edit notices, "{name} has left.")
+  if edit @round is some(current) { current.replace_player(edit notices, name) }
+  @clear_finished_round()
+}
+
+// With no `birds`, the members play each other, or a lone member plays one computer bird.
+pub fn Room.start(edit self, edit notices: List<Notice>, birds: BirdCount?) fails Rejected {
+  if @round is not none { fail Rejected { message: "The game has already started." } }
+  count = birds else BirdCount(max(2, @members.size))
+  if count < @members.size {
+    fail Rejected { message: "There are {@members.size} players here." }
+  }
+
+  @round = Round.start(edit notices, @members, count)
+}
+
+pub fn Room.look(self, edit notices: List<Notice>, name: Str) fails Rejected {
+  (@round else fail no_game()).look(edit notices, name)
+}
+
+pub fn Room.play(edit self, edit notices: List<Notice>, name: Str, choice: Choice) fails Rejected {
+  edit current = @round else fail no_game()
+  current.play(edit notices, name, choice)
+  @clear_finished_round()
+}
+
+fn Room.clear_finished_round(edit self) {
+  if @round is some(current) and current.is_over() { @round = none }
+}
+
+fn no_game() -> Rejected {
+  Rejected { message: "No game has started. Type start to begin one." }
 }

@@ -1,0 +1,200 @@
+// A game as it's played: who sits in each seat, and what each player is told as it goes.
+import random
+import ./command { Choice, Rejected }
+import ./computer
+import ./explain
+import ./game { Game, Move, Seat, View }
+import ./picture { crossing_number, letter }
+import ./scatter { BirdCount }
+import ./shake { Chain }
+import ./tangle { Loop, Refusal }
+
+pub data Notice { to: Text, text: Text }
+
+// A computer bird's name has a hyphen, which a player's can't, so neither can pass for the other.
+data Bird { name: Text, is_player: Bool }
+
+pub type Round { game: Game, birds: List<Bird>, rng: random.Rng }
+
+// The nest, the deal and the computer's moves each get their own generator, so that what's public
+// says nothing about the deal.
+fn fresh_rng() -> random.Rng { random.new(Random.below(Int.max_value())) }
+
+// Seats the players in a random order, with computer birds in the seats that are left.
+pub fn Round.start(edit notices: List<Notice>, players: [Text], count: BirdCount) -> Round {
+  require players.size <= count
+
+  var birds = players.map(name => Bird { name, is_player: true })
+  for number in 1..=count - players.size {
+    birds.push(Bird { name: "robo-{number}", is_player: false })
+  }
+
+  var nest_rng = fresh_rng(), deal_rng = fresh_rng(), rng = fresh_rng()
+  rng.shuffle(edit birds)
+  dealt = Game.deal(count, scatter.scatter(count, edit nest_rng), edit deal_rng)
+  var started = Round { game: dealt, birds, rng }
+  started.begin(edit notices)
+  started
+}
+
+fn Round.begin(edit self, edit notices: List<Notice>) {
+  order = @birds.map(bird => bird.name).join(", ")
+  @tell_all(edit notices, "\nThe grass is scattered. Order of turns: {order}.")
+  @play_computers(edit notices)
+  for seat in 0..@birds.size { @tell(edit notices, seat, @board(seat)) }
+}
+
+pub fn Round.is_over(self) -> Bool { @game.seat_to_move() is none }
+
+fn Round.seat_of(self, name: Str) -> Seat {
+  @birds.find_where(bird => bird.name == name) else panic("a room's member has no seat")
+}
+
+fn Round.mover(self) -> Seat { @game.seat_to_move() else panic("the game is over") }
+
+fn Round.tell(self, edit notices: List<Notice>, seat: Seat, text: Str) {
+  if @birds[seat].is_player { notices.push(Notice { to: @birds[seat].name, text }) }
+}
+
+fn Round.tell_all(self, edit notices: List<Notice>, text: Str) {
+  for seat in 0..@birds.size { @tell(edit notices, seat, text) }
+}
+
+pub fn Round.look(self, edit notices: List<Notice>, name: Str) {
+  seat = @seat_of(name)
+  @tell(edit notices, seat, @board(seat))
+}
+
+fn Round.board(self, seat: Seat) -> Text { "\n{describe(@game.view(seat))}\n{@prompt(seat)}" }
+
+fn describe(view: View) -> Text {
+  View { nest, hand, .. } = view
+  drawing = picture.draw(nest, hand.loops(), _ => true)
+  secret = "Your secret loops are [{letter(hand.inner)}] and [{letter(hand.outer)}]."
+  "{drawing}\n\n{picture.pair_table(nest)}\n\n{secret}"
+}
+
+fn Round.prompt(self, seat: Seat) -> Text {
+  if @mover() != seat { return "It's {@birds[@mover()].name}'s turn." }
+  crossings = @game.nest.crossings
+  index = crossings.find_where(crossing => crossing.top is none) else panic("the game is over")
+  example = "over {crossing_number(index)} {letter(crossings[index].across)}"
+  left = @game.moves_left_in_turn().with_noun("crossing", "crossings")
+  "Your turn, with {left} to decide. For example: {example}"
+}
+
+pub fn Round.play(edit self, edit notices: List<Notice>, name: Str, choice: Choice) fails Rejected {
+  seat = @seat_of(name)
+  move = @move_for(choice)
+  @apply(edit notices, seat, move) catch e {
+    message = match e {
+      game.NotYourTurn(_) => @prompt(seat)
+      Refusal(refusal) => @describe_refusal(refusal, move.index)
+    }
+
+    fail Rejected { message }
+  }
+
+  if @game.seat_to_move() == seat {
+    @tell(edit notices, seat, @prompt(seat))
+  } else {
+    @pass_turn(edit notices)
+  }
+}
+
+// To put one of a crossing's loops underneath is to put the other on top.
+fn Round.move_for(self, choice: Choice) -> Move {
+  index = choice.number - 1
+  if not choice.is_over and @game.nest.crossings.get(index) is some(crossing) {
+    if choice.strand == crossing.across { return Move { index, top: crossing.down } }
+    if choice.strand == crossing.down { return Move { index, top: crossing.across } }
+  }
+
+  Move { index, top: choice.strand }
+}
+
+fn Round.describe_refusal(self, refusal: Refusal, index: Int) -> Text {
+  crossings = @game.nest.crossings
+  match refusal {
+    :no_such_crossing => "The crossings are numbered from 1 to {crossings.size}."
+    :already_decided => "Crossing {crossing_number(index)} is already decided."
+    :not_at_crossing => {
+      loops = "{letter(crossings[index].across)} and {letter(crossings[index].down)}"
+      "Crossing {crossing_number(index)} is between {loops}."
+    }
+  }
+}
+
+// Makes a move, and announces it.
+fn Round.apply(edit self, edit notices: List<Notice>, seat: Seat, move: Move) {
+  @game.play(seat, move)
+  crossing = @game.nest.crossings[move.index]
+  lower = if move.top == crossing.across { crossing.down } else { crossing.across }
+  (a, b) = (min(move.top, lower), max(move.top, lower))
+  action = "puts {letter(move.top)} over {letter(lower)} at {crossing_number(move.index)}"
+  effect = "{letter(a)}-{letter(b)}: {picture.outlook(@game.nest, a, b)}"
+  @tell_all(edit notices, "{@birds[seat].name} {action}. {effect}.")
+}
+
+fn Round.play_computers(edit self, edit notices: List<Notice>) {
+  while @game.seat_to_move() is some(seat) and not @birds[seat].is_player {
+    @play_for(edit notices, seat)
+  }
+}
+
+fn Round.play_for(edit self, edit notices: List<Notice>, seat: Seat) {
+  move = computer.choose_move(@game.view(seat), edit @rng)
+  @apply(edit notices, seat, move) catch _ { panic("a computer bird's move was refused") }
+}
+
+// Carries on to the next player's turn, or to the end of the game.
+fn Round.pass_turn(edit self, edit notices: List<Notice>) {
+  @play_computers(edit notices)
+  mover = @game.seat_to_move() else return @tell_all(edit notices, @ending())
+  for seat in 0..@birds.size {
+    @tell(edit notices, seat, if seat == mover { @board(seat) } else { @prompt(seat) })
+  }
+}
+
+// A computer bird takes over a player's seat and loops.
+pub fn Round.replace_player(edit self, edit notices: List<Notice>, name: Str) {
+  seat = @seat_of(name)
+  @birds[seat] = Bird { name: "robo-for-{name}", is_player: false }
+  @tell_all(edit notices, "{@birds[seat].name} takes over the seat.")
+  if @mover() == seat { @pass_turn(edit notices) }
+}
+
+fn Round.ending(self) -> Text {
+  nest = @game.nest
+  chains = shake.shake(nest)
+  [
+    "\nEvery crossing is decided. The wind shakes the nest, and leaves this:",
+    picture.draw(nest, [], strand => chains[strand] is not none),
+    explain.explain(nest, chains),
+    @scoreboard(chains),
+  ].join("\n\n")
+}
+
+fn Round.scoreboard(self, chains: [Chain?]) -> Text {
+  scores = List.filled_by(@birds.size, seat => @game.hand(seat).score(chains))
+  var lines = List<Text>()
+  for seat, bird in @birds {
+    loops = @game.hand(seat).loops().map(strand => describe_points(strand, chains[strand]))
+    lines.push(
+      "{bird.name} owned {loops.join(" and ")}: {scores[seat].with_noun("point", "points")}."
+    )
+  }
+
+  lines.push(match game.winners(scores).map(seat => @birds[seat].name) {
+    [] => "Every bird's loops fell, so nobody wins."
+    [name] => "{name} wins!"
+    names => "{names.join(" and ")} share the win."
+  })
+
+  lines.push("Type start to play again.")
+  lines.join("\n")
+}
+
+fn describe_points(strand: Loop, chain: Chain?) -> Text {
+  "{letter(strand)} ({if chain is none { "fell" } else { "{game.points(chain)}" }})"
+}
