@@ -99,3 +99,11 @@ pub fn winners(scores: [Int]) -> List<Seat> {
 
   found
 }
+
+// What a bird may know doesn't depend on the other birds' loops.
+pub proof fn view_hides_other_hands(one: Game, other: Game, seat: Seat) {
+  require identical(one.nest, other.nest), one.hands.size == other.hands.size
+  require seat < one.hands.size, one.hands[seat] == other.hands[seat]
+  claim identical(one.view(seat), other.view(seat))
+  claim one.seat_to_move() == other.seat_to_move()
+}
