@@ -121,6 +121,29 @@ fn Lobby.leave_room(edit self, edit tx: Tx, name: Str, number: Size) {
   if @rooms.at(number).members.is_empty() { @rooms.remove(number) }
 }
 
+// Runs until it's canceled, and finishes each turn whose time is up.
+pub fn watch_turn_clocks() {
+  while tasks.sleep(1s) is :woke {
+    now = Clock.monotonic()
+    overdue =
+      shared_state.read(Shared, state => state.rooms.keys_where((_, it) => it.is_overdue(now)))
+    for number in overdue {
+      tasks.isolated(() => {
+        shared_state.change(Shared, (state, tx) => state.finish_overdue_turn(edit tx, number, now))
+      }) catch why {
+        Log.line("couldn't finish a turn in room {number}: {why}")
+      }
+    }
+  }
+}
+
+// The player may have moved, or the room closed, since the turn was found to be overdue.
+fn Lobby.finish_overdue_turn(edit self, edit tx: Tx, number: Size, now: MonotonicTime) {
+  if @rooms.get(number) is some(found) and found.is_overdue(now) {
+    @change_room(edit tx, number, (place, notices) => place.finish_turn(edit notices))
+  }
+}
+
 // Changes a room, and delivers what it has to tell its members.
 fn Lobby.change_room<E>(
   edit self,

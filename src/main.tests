@@ -184,3 +184,45 @@ test "the computer takes over from a player who's cut off" with scenarios {
     expect take_turns(stayer).contains("robo-for-{leaver} owned")
   })
 }
+
+test "a turn lasts three minutes, whatever its player types meanwhile" with scenarios {
+  with_server(() => {
+    (first, second) = start_pair()
+    _ = send(first, "1 O\n")
+    wait(2m)
+    _ = send(second, "2 O\n1 O\nlook\n")
+    wait(55s)
+    expect not receive(first).contains("out of time")
+
+    wait(5s)
+    heard = receive(first)
+    expect heard.starts_with("{second} is out of time, so the computer finishes the turn.\n")
+    expect heard.count("{second} puts") == 1 and heard.contains("Your turn, with 2 crossings")
+
+    // The slow player still has the seat.
+    _ = take_turns(first)
+    expect send(second, "look\n").contains("Your turn")
+  })
+}
+
+test "a player who stops reading can't keep the other from finishing" with scenarios {
+  with_server(() => {
+    (first, second) = start_pair()
+    _ = write_bytes(second, "look\n".repeat(200), 0s)
+    expect take_turns(first).ends_with("It's {second}'s turn.\n")
+
+    // The listener gives up on a write after a minute.
+    wait(61s)
+    expect receive(first).starts_with("{second} has left.\n")
+    expect take_turns(first).contains("The wind shakes the nest")
+  })
+}
+
+test "a lone player has no turn clock" with scenarios {
+  with_server(() => {
+    arrive("ann")
+    _ = send("ann", "start\n")
+    wait(20m)
+    expect receive("ann") == ""
+  })
+}

@@ -53,6 +53,16 @@ pub fn Room.play(edit self, edit notices: List<Notice>, name: Str, choice: Choic
   @clear_finished_round()
 }
 
+// A player who keeps nobody waiting may think for as long as they like.
+pub fn Room.is_overdue(self, now: MonotonicTime) -> Bool {
+  @members.size > 1 and @round is some(current) and current.is_overdue(now)
+}
+
+pub fn Room.finish_turn(edit self, edit notices: List<Notice>) {
+  if edit @round is some(current) { current.finish_turn(edit notices) }
+  @clear_finished_round()
+}
+
 fn Room.clear_finished_round(edit self) {
   if @round is some(current) and current.is_over() { @round = none }
 }

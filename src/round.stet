@@ -9,12 +9,14 @@ import ./scatter { BirdCount }
 import ./shake { Chain }
 import ./tangle { Loop, Refusal }
 
+pub const turn_minutes = 3
+
 pub data Notice { to: Text, text: Text }
 
 // A computer bird's name has a hyphen, which a player's can't, so neither can pass for the other.
 data Bird { name: Text, is_player: Bool }
 
-pub type Round { game: Game, birds: List<Bird>, rng: random.Rng }
+pub type Round { game: Game, birds: List<Bird>, rng: random.Rng, turn_began: MonotonicTime }
 
 // The nest, the deal and the computer's moves each get their own generator, so that what's public
 // says nothing about the deal.
@@ -32,7 +34,7 @@ pub fn Round.start(edit notices: List<Notice>, players: [Text], count: BirdCount
   var nest_rng = fresh_rng(), deal_rng = fresh_rng(), rng = fresh_rng()
   rng.shuffle(edit birds)
   dealt = Game.deal(count, scatter.scatter(count, edit nest_rng), edit deal_rng)
-  var started = Round { game: dealt, birds, rng }
+  var started = Round { game: dealt, birds, rng, turn_began: Clock.monotonic() }
   started.begin(edit notices)
   started
 }
@@ -150,10 +152,21 @@ fn Round.play_for(edit self, edit notices: List<Notice>, seat: Seat) {
 // Carries on to the next player's turn, or to the end of the game.
 fn Round.pass_turn(edit self, edit notices: List<Notice>) {
   @play_computers(edit notices)
+  @turn_began = Clock.monotonic()
   mover = @game.seat_to_move() else return @tell_all(edit notices, @ending())
   for seat in 0..@birds.size {
     @tell(edit notices, seat, if seat == mover { @board(seat) } else { @prompt(seat) })
   }
+}
+
+pub fn Round.is_overdue(self, now: MonotonicTime) -> Bool { now - @turn_began >= 1m * turn_minutes }
+
+// The computer decides what's left of this one turn. The player keeps the seat.
+pub fn Round.finish_turn(edit self, edit notices: List<Notice>) {
+  seat = @mover()
+  @tell_all(edit notices, "{@birds[seat].name} is out of time, so the computer finishes the turn.")
+  while @game.seat_to_move() == seat { @play_for(edit notices, seat) }
+  @pass_turn(edit notices)
 }
 
 // A computer bird takes over a player's seat and loops.

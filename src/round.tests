@@ -4,7 +4,8 @@ const names: List<Text> = ["ann", "bob", "cy"]
 fn sample_round(nest_seed: Int, deal_seed: Int) -> Round {
   var nest_rng = random.new(nest_seed), deal_rng = random.new(deal_seed)
   dealt = Game.deal(3, scatter.scatter(3, edit nest_rng), edit deal_rng)
-  Round { game: dealt, birds: names.map(name => Bird { name, is_player: true }), rng: nest_rng }
+  birds = names.map(name => Bird { name, is_player: true })
+  Round { game: dealt, birds, rng: nest_rng, turn_began: Clock.monotonic() }
 }
 
 // Returns all that `listener` is told when `name` makes a choice, including any rejection.
