@@ -1,10 +1,12 @@
 // What a player can type.
 import ./picture
+import ./round { turn_minutes }
 import ./scatter { BirdCount }
 import ./tangle { Loop }
 
 pub type Command =
   | help
+  | rules
   | list
   | new
   | join(room: Size)
@@ -22,6 +24,7 @@ pub data Rejected { message: Text }
 
 pub const help_text = """
   Commands:
+    rules       explain the game
     start       start a game with those in your room, or against the computer
     start 4     the same for 2, 3 or 4 birds, with the computer in empty seats
     over 7 B    put loop B on top at crossing 7 (or just: 7 B)
@@ -35,9 +38,36 @@ pub const help_text = """
     quit        disconnect
   """
 
+pub const rules_text = """
+  Loops of grass lie over one another and over the hoop, O, which hangs from the
+  branch. Two of them are secretly yours, and two belong to nobody.
+
+  Birds take turns deciding which strand goes on top at the numbered crossings.
+  The first turn is one crossing, and each later turn is two. A crossing is
+  decided once. If another player is waiting, a turn may take {turn_minutes} minutes.
+
+  A crossing counts +1 or -1, as the table shows: "7: A+/B-" means that crossing
+  7 counts +1 with A on top, and -1 with B on top. Half the sum of two loops'
+  crossings is their linking number, and they hold unless that's zero. So loops
+  that cross twice hold if each is on top once:
+
+          B-------B            B-------B
+      A-- | --A   |        A-- | --A   |
+      |   |   |   |        |   |   |   |
+      A-------A   |        A-- | --A   |
+          B-------B            B-------B
+         holds                slips
+
+  When every crossing is decided, the nest is shaken. A loop stays if a chain of
+  holding pairs joins it to the hoop, and scores a point for each hold in its
+  shortest chain. The lower it dares to hang, the more it's worth. A loop that
+  falls scores nothing, and the bird with the most points wins.
+  """
+
 pub fn parse(line: Str) -> Command fails Rejected {
   match line.lower_ascii().words().list() {
     ["help"] => :help
+    ["rules"] => :rules
     ["list"] => :list
     ["new"] => :new
     ["join", number] => :join(parse_number(number) else fail usage("join 3"))

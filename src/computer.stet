@@ -11,8 +11,6 @@ data Pair { a: Loop, b: Loop, undecided: List<Size>, holds_in: Endings }
 // Settles the pair that matters most, if there's one that it can finish this turn. Otherwise the
 // next bird may finish what it starts, so it starts the pair that matters least.
 pub fn choose_move(view: View, edit rng: random.Rng) -> Move {
-  require view.nest.undecided_count() > 0
-
   View { nest, hand, birds, moves_left } = view
   var pairs = nest.pairs().map(((a, b)) => imagine(nest, a, b, edit rng))
   rng.shuffle(edit pairs)
@@ -23,7 +21,7 @@ pub fn choose_move(view: View, edit rng: random.Rng) -> Move {
   within_reach = options.filter(((pair, _)) => pair.undecided.size <= moves_left)
   (pair, gain) = within_reach.max_by(((_, gain)) => gain.abs())
     else options.min_by(((_, gain)) => gain.abs())
-    else panic("an undecided crossing isn't in any pair")
+    else panic("there's no crossing left to decide")
 
   // The further a pair's count is from zero, the likelier it is to hold.
   index = pair.undecided[0]

@@ -48,6 +48,7 @@ pub fn Lobby.depart(edit self, edit tx: Tx, name: Str) {
 pub fn Lobby.run(edit self, edit tx: Tx, name: Str, order: Command) fails Rejected {
   match order {
     :help => @tell(edit tx, name, command.help_text)
+    :rules => @tell(edit tx, name, command.rules_text)
     :list => @tell(edit tx, name, @room_list())
     :new => {
       number = @open_room()

@@ -79,6 +79,15 @@ test "a mistyped, blank or overlong line leaves a player connected" with scenari
   })
 }
 
+test "the help and the rules fit in 80 columns" with scenarios {
+  with_server(() => {
+    arrive("ann")
+    reply = send("ann", "help\nrules\n")
+    expect reply.contains("a turn may take 3 minutes")
+    expect reply.lines().all(line => line.size < 80)
+  })
+}
+
 test "players open, list, join and leave rooms" with scenarios {
   with_server(() => {
     for name in ["ann", "bob"] { arrive(name) }
@@ -111,6 +120,7 @@ fn start_pair() -> (Text, Text) {
   _ = send("ann", "new\n")
   _ = send("bob", "join 1\n")
   opening = send("ann", "start\n")
+  expect opening.contains("A turn may take 3 minutes.")
   expect receive("bob").contains("Your secret loops are")
   if opening.contains("Order of turns: ann, bob.") { ("ann", "bob") } else { ("bob", "ann") }
 }

@@ -42,6 +42,10 @@ pub fn Round.start(edit notices: List<Notice>, players: [Text], count: BirdCount
 fn Round.begin(edit self, edit notices: List<Notice>) {
   order = @birds.map(bird => bird.name).join(", ")
   @tell_all(edit notices, "\nThe grass is scattered. Order of turns: {order}.")
+  if @birds.count(bird => bird.is_player) > 1 {
+    @tell_all(edit notices, "A turn may take {turn_minutes} minutes. Type rules to learn the game.")
+  }
+
   @play_computers(edit notices)
   for seat in 0..@birds.size { @tell(edit notices, seat, @board(seat)) }
 }
