@@ -1,9 +1,15 @@
-// Checks the built server for what a simulation can't show: real sockets, speed and load.
+// Checks the built server for what a simulation can't show: real sockets, speed and load. A hundred
+// rooms play the largest game at once, with one to four players in each.
+//
 // It starts with the program's path in PROGRAM and a free port in PORT.
 import exec
 import net
 import settings
+import tasks
 import unix
+import server/listener { Connection }
+
+const room_count = 100
 
 fn main() {
   program = Env.get("PROGRAM") else panic("PROGRAM isn't set")
@@ -13,13 +19,56 @@ fn main() {
     else panic("the server didn't start")
   if Exec.stream(server, :output)?.next() is none { panic("the server didn't start") }
 
-  client = net.connect("127.0.0.1", port)
-  greeting = (client.next() else []).utf8_lossy()
-  if not greeting.starts_with("Over, Under, Hold") { panic("no greeting") }
+  _ = tasks.map_index(room_count, room => play_room(port, room, 1 + room % 4))
 
   // On Windows, :term is a kill.
   stopped = exec.stop(server, :term, 10s)
   if stopped is not :exited(0) and Process.system() is not :windows {
     panic("the server didn't stop cleanly")
   }
+}
+
+fn play_room(port: net.Port, room: Int, player_count: Size) {
+  var sockets = List<net.Conn>(), players = List<Connection>()
+  for seat in 0..player_count {
+    socket = net.connect("127.0.0.1", port)
+    var player = listener.wrap_outgoing(socket.id(), 30s)
+    player.send("room{room}seat{seat}\n")
+    sockets.push(socket)
+    players.push(player)
+  }
+
+  // A megabyte on one line is skipped, and the player carries on.
+  players[0].send("x".repeat(1 << 20) + "\nnew\n")
+  invitation = read_after(edit players[0], "Friends can type: ")
+  for edit player in players[1..] {
+    player.send("{invitation}\n")
+    _ = read_after(edit player, "You're in room ")
+  }
+
+  players[0].send("start 4\n")
+  players[0].flush()
+  tasks.each(edit players, (_, player) => play_to_the_end(edit player))
+}
+
+// Reads up to the first line that has `marker`, and returns the rest of that line.
+fn read_after(edit player: Connection, marker: Str) -> Text {
+  loop {
+    line = player.read_line(256).utf8_lossy()
+    if line.cut_text(marker).1 is some(rest) { return rest }
+  }
+}
+
+// Makes each move that the server suggests, and checks that the whole game was reported.
+fn play_to_the_end(edit player: Connection) {
+  var moves = 0, verdicts = 0
+  loop {
+    line = player.read_line(256).utf8_lossy()
+    if line == "Type start to play again." { break }
+    if line.contains(" puts ") { moves += 1 }
+    if line.contains(" stays, ") or line.contains(" falls: ") { verdicts += 1 }
+    if line.cut_text("For example: ").1 is some(move) { player.send("{move}\n") }
+  }
+
+  if moves != 40 or verdicts != 10 { panic("heard of {moves} moves and {verdicts} loops") }
 }
