@@ -25,3 +25,56 @@ test "an outbox that isn't read stops growing, and ends its connection" {
   expect outbox.is_last and outbox.text.ends_with("x\nYou fell too far behind. Goodbye.\n")
   expect outbox.text.size <= 64 << 10
 }
+
+type Who = ann | bob | cy | dee | eve
+type Few = Int where 0 <= it <= 4
+type Action = open | join(Few) | start(Few) | leave | look | play_on | stall | reconnect
+
+// Takes a step as a connection would, so a change that's rejected is dropped.
+fn Lobby.act(edit self, name: Str, action: Action) {
+  var tx = Tx.for_test()
+  match action {
+    :open => @try_line(name, "new")
+    :join(back) => @try_line(name, "join {max(@rooms_opened - back, 0)}")
+    :start(birds) => @try_line(name, if birds < 2 { "start" } else { "start {birds}" })
+    :leave => @try_line(name, "leave")
+    :look => @try_line(name, "look")
+    :play_on => {
+      for number in 1..=40 {
+        for strand in ["o", "a", "b", "c"] { @try_line(name, "{number} {strand}") }
+      }
+    }
+    :stall => {
+      for number in @rooms.keys() {
+        @finish_overdue_turn(edit tx, number, Clock.monotonic() + 4m)
+      }
+    }
+    :reconnect => {
+      @depart(edit tx, name)
+      expect @arrive(edit tx, name)
+    }
+  }
+}
+
+fn Lobby.try_line(edit self, name: Str, line: Str) {
+  var draft = copy self
+  _ = draft.type_line(name, line) catch _ { return }
+  self = draft
+}
+
+test "whatever players do, each is in just the room that lists them" (steps: List<(Who, Action)>) {
+  var state = Lobby {}, tx = Tx.for_test()
+  for who in Who.all { expect state.arrive(edit tx, who.name) }
+  for (who, action) in steps {
+    state.act(who.name, action)
+    for other in Who.all {
+      listing = state.rooms.keys_where((_, found) => found.members.has(other.name))
+      expect listing.size <= 1 and listing.first() == state.players.at(other.name).room
+    }
+
+    expect not state.rooms.any((_, found) => not (1 <= found.members.size <= 4))
+  }
+
+  for who in Who.all { state.depart(edit tx, who.name) }
+  expect state.rooms.is_empty() and state.players.is_empty()
+}
