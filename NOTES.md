@@ -9,13 +9,33 @@ SPEC.md is a short brief, so these were decided here. The owner may want them ot
 - **Who wins?** Each player owns one loop that crosses the hoop and one that doesn't. A loop that
   stays scores a point for each hold in its shortest chain, the most points win, and a tie is
   shared. With fixed points for staying, nearly every game between two computer birds was a tie.
+- **What if a player leaves or stalls?** The computer takes over a leaver's seat and loops for the
+  rest of the game, and there's no way to come back to it. While another player is in the room, a
+  turn may take three minutes, and then the computer finishes that one turn.
 
 ## Rules that must always hold
 1. A loop stays exactly when a chain of holding pairs joins it to the hoop. Two loops hold when
    their linking number isn't zero.
 2. A loop that lies on top at all its crossings always falls.
-3. Each crossing is decided once, by the player whose turn it is, and never changes after that.
+3. Each crossing is decided once, for the bird whose turn it is, and never changes after that.
 4. Who owns a loop has no effect on what holds.
 5. Nobody is told which loops are mine until the nest is shaken.
 6. Every fall is explained, and the explanation is true.
 7. A player who leaves, stalls or stops reading can't keep the others from finishing.
+
+## Other rules
+- Loops are rectangles, so none crosses itself, and two of them cross 0, 2 or 4 times. Every nest has
+  a pair that crosses four times.
+- Two, three or four birds get 6, 8 or 10 loops, with 24, 30 or 40 crossings, so each bird decides
+  equally many. Half of the loops cross the hoop, and each of the rest crosses one of those.
+- One loop of each half belongs to nobody. Such loops hold and fall like any other.
+- The order of turns is random. Nobody can pass, and every crossing is decided before the shake.
+- If every bird's loops fall, nobody wins.
+- A name is 1 to 16 ASCII letters or digits, and is taken only while its player is connected. Names
+  and commands ignore case.
+- A room holds four players, and any of them may start a game. Nobody can join during one. The room
+  stays together afterward, and closes when its last member leaves.
+- `list` shows the 20 newest rooms that have a free seat.
+- A line over 256 bytes is ignored with a message. In place of a name, it ends the connection.
+- A connection ends after a minute of silence before its name, or 30 minutes after. It also ends if
+  its player reads nothing for a minute while output is waiting, or falls 64 KB behind.
