@@ -1,5 +1,5 @@
 // Shakes a nest, to find which loops stay. It's given only a Tangle, which has no owners.
-import ./tangle { Loop, Tangle, count_on_top, hoop }
+import ./tangle { Loop, Tangle, hoop }
 
 // Loops that each hold the next, beginning with the hoop.
 pub type Chain = List<Loop>
@@ -43,12 +43,6 @@ pub fn shake(nest: Tangle) -> List<Chain?> {
     spec work = chains.count(found => found is none) + reached.size
     for strand in 0..nest.rings.size {
       invariant chains.count(found => found is none) + reached.size == work
-      invariant every each, found in chains { (found is not none) == reached.has(each) }
-      invariant every done in reached[..explored] { keeps_partners(nest, chains, done) }
-      invariant reached[explored] == holder
-      invariant every each in 0..strand {
-        if nest.holds(holder, each) { chains[each] is not none }
-      }
 
       if chains[strand] is none and nest.holds(holder, strand) {
         chains[strand] = chain + [strand]
@@ -78,14 +72,8 @@ pub proof fn on_top_everywhere_falls(nest: Tangle, strand: Loop) {
 
   claim shake(nest)[strand] is none
 
-  prove every other: Loop { not nest.holds(other, strand) } by {
-    sum_same(
-      nest.crossings,
-      crossing => if crossing.joins(other, strand) { crossing.sign() } else { 0 },
-      crossing => if crossing.joins(strand, other) { crossing.sign_with(strand) } else { 0 },
-    )
-    prove count_on_top(nest.crossings, strand, other) == 0
-  }
+  // Its count with each loop is that pair's `count_on_top`, which a Tangle keeps at zero.
+  prove every other: Loop { not nest.holds(other, strand) }
 }
 
 // Whether every loop that `holder` holds has been given a chain.

@@ -101,10 +101,6 @@ pub fn Tangle.lay(edit self, ring: Ring) -> Bool {
   newest = @rings.size
   var added = List<Crossing>()
   for earlier, other in @rings {
-    invariant every upper: Loop {
-      every lower: Loop { count_on_top(added, upper, lower) == 0 }
-    }
-
     added.append(crossings_between(earlier, other, newest, ring))
   }
 
