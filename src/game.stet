@@ -105,5 +105,10 @@ pub proof fn view_hides_other_hands(one: Game, other: Game, seat: Seat) {
   require identical(one.nest, other.nest), one.hands.size == other.hands.size
   require seat < one.hands.size, one.hands[seat] == other.hands[seat]
   claim identical(one.view(seat), other.view(seat))
+}
+
+// Whose turn it is doesn't depend on anyone's loops.
+pub proof fn turn_ignores_hands(one: Game, other: Game) {
+  require identical(one.nest, other.nest), one.hands.size == other.hands.size
   claim one.seat_to_move() == other.seat_to_move()
 }
