@@ -1,8 +1,13 @@
-import ./samples { any_tangle, decided, ring, row_of_four, tangle_of }
+import ./samples { any_tangle, decided, plus_sign, ring, row_of_four, tangle_of }
 
 test "a loop stays by a chain, and all that hangs below a slipped pair falls" {
   expect shake(decided(row_of_four(), [0, 1, 1, 2, 2, 3])) == [[0], [0, 1], [0, 1, 2], [0, 1, 2, 3]]
   expect shake(decided(row_of_four(), [0, 1, 1, 1, 2, 3])) == [[0], [0, 1], none, none]
+}
+
+test "a loop that winds twice around the hoop stays" {
+  tops: List<Loop> = each([0, 1, 1, 0], [1, 0, 0, 1])
+  expect shake(decided(plus_sign(), tops)) == [[0], [0, 1]]
 }
 
 test "Borromean rings fall, since no two of them hold" {

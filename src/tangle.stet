@@ -74,6 +74,47 @@ pub spec fn count_on_top(crossings: [Crossing], upper: Loop, lower: Loop) -> Int
   })
 }
 
+// The specs below say what a linking number is from the rings' shapes alone. They call none of the
+// code that they check.
+
+// A clockwise ring runs east along its top and west along its bottom.
+spec fn eastward(ring: Ring, row: Int) -> Int {
+  if row == ring.top { 1 } else { -1 }
+}
+
+// It runs north along its left side and south along its right.
+spec fn northward(ring: Ring, column: Int) -> Int {
+  if column == ring.left { 1 } else { -1 }
+}
+
+// The sign of a crossing is the cross product of the upper strand's direction and the lower one's.
+// This is that sign if the strand that runs along the row is on top.
+spec fn cross_product(rings: [Ring], at: Crossing) -> Int {
+  if at.across >= rings.size or at.down >= rings.size { return 0 }
+  eastward(rings[at.across], at.row) * northward(rings[at.down], at.column)
+}
+
+// How many times `upper` winds around `lower`: the sum of the signs where it passes over. The code
+// takes the other road, and halves the sum of all of their crossings.
+pub spec fn winding(nest: Tangle, upper: Loop, lower: Loop) -> Int {
+  nest.crossings.sum(at => if at.top != upper {
+    0
+  } else if at.across == upper and at.down == lower {
+    cross_product(nest.rings, at)
+  } else if at.down == upper and at.across == lower {
+    -cross_product(nest.rings, at)
+  } else {
+    0
+  })
+}
+
+// Whether every crossing of two loops is decided.
+pub spec fn is_settled(nest: Tangle, a: Loop, b: Loop) -> Bool {
+  every at in nest.crossings {
+    if (at.across == a and at.down == b) or (at.across == b and at.down == a) { at.top is not none }
+  }
+}
+
 pub type Tangle { pub readonly rings: List<Ring>, pub readonly crossings: List<Crossing> = [] }
   claim @rings.size > 0
   claim every crossing in @crossings {
@@ -81,6 +122,10 @@ pub type Tangle { pub readonly rings: List<Ring>, pub readonly crossings: List<C
       and crossing.across < @rings.size
       and crossing.down < @rings.size
   }
+  claim every crossing in @crossings {
+    crossing.top is none or crossing.top == crossing.across or crossing.top == crossing.down
+  }
+  claim every crossing in @crossings { crossing.twist == cross_product(@rings, crossing) }
   // The loops are closed, so one leaves another as often as it enters it.
   claim every upper: Loop {
     every lower: Loop { count_on_top(@crossings, upper, lower) == 0 }
@@ -168,9 +213,24 @@ pub fn Tangle.signed_count(self, a: Loop, b: Loop) -> Int {
 }
 
 // How many times two loops wind around each other, once all of their crossings are decided.
-pub fn Tangle.linking_number(self, a: Loop, b: Loop) -> Int { @signed_count(a, b) / 2 }
+pub fn Tangle.linking_number(self, a: Loop, b: Loop) -> Int {
+  claim if is_settled(self, a, b) { result == winding(self, a, b) }
 
-pub fn Tangle.holds(self, a: Loop, b: Loop) -> Bool { @linking_number(a, b) != 0 }
+  proof counts_agree(self, a, b)
+  @signed_count(a, b) / 2
+}
+
+pub fn Tangle.holds(self, a: Loop, b: Loop) -> Bool {
+  claim if is_settled(self, a, b) { result == (winding(self, a, b) != 0) }
+
+  @linking_number(a, b) != 0
+}
+
+proof fn counts_agree(nest: Tangle, a: Loop, b: Loop) {
+  claim if is_settled(nest, a, b) {
+    nest.signed_count(a, b) + count_on_top(nest.crossings, a, b) == 2 * winding(nest, a, b)
+  }
+}
 
 // The positions in `crossings` where two loops meet.
 pub fn Tangle.meetings(self, a: Loop, b: Loop) -> List<Size> {

@@ -25,6 +25,12 @@ test "two loops that cross four times may wind twice, or take turns on top and s
   expect decided(plus_sign(), [0, 0, 1, 1]).linking_number(0, 1) == 0
 }
 
+test "two loops hold whichever way they wind, and however often" {
+  tops: List<Loop> = each([0, 1, 1, 0], [1, 0, 0, 1], [0, 0, 0, 1], [0, 1, 0, 0])
+  nest = decided(plus_sign(), tops)
+  expect nest.holds(0, 1) and nest.holds(1, 0)
+}
+
 test "a crossing is decided once, for one of its own loops" {
   var nest = row_of_four()
   expect nest.decide(each(-1, 6), 0) fails :no_such_crossing
@@ -101,7 +107,9 @@ test "the linking number is Gauss's integral over the loops in space" (seed: Int
   curves = List.filled_by(nest.rings.size, strand => curve(nest, strand))
   for a in 0..curves.size {
     for b in 0..a {
-      expect (gauss_integral(curves[a], curves[b]) - F64(nest.linking_number(a, b))).abs() < 0.001
+      integral = gauss_integral(curves[a], curves[b])
+      expect (integral - F64(nest.linking_number(a, b))).abs() < 0.001
+      expect nest.holds(a, b) == (integral.abs() > 0.5)
     }
   }
 }
