@@ -1,5 +1,6 @@
 // The nest itself: closed loops on a grid, their crossings, and which strand is on top at each.
 // Nothing here knows who owns a loop.
+part geometry
 
 // A loop's position in `Tangle.rings`.
 pub type Loop = Size
@@ -74,47 +75,6 @@ pub spec fn count_on_top(crossings: [Crossing], upper: Loop, lower: Loop) -> Int
   })
 }
 
-// The specs below say what a linking number is from the rings' shapes alone. They call none of the
-// code that they check.
-
-// A clockwise ring runs east along its top and west along its bottom.
-spec fn eastward(ring: Ring, row: Int) -> Int {
-  if row == ring.top { 1 } else { -1 }
-}
-
-// It runs north along its left side and south along its right.
-spec fn northward(ring: Ring, column: Int) -> Int {
-  if column == ring.left { 1 } else { -1 }
-}
-
-// The sign of a crossing is the cross product of the upper strand's direction and the lower one's.
-// This is that sign if the strand that runs along the row is on top.
-spec fn cross_product(rings: [Ring], at: Crossing) -> Int {
-  if at.across >= rings.size or at.down >= rings.size { return 0 }
-  eastward(rings[at.across], at.row) * northward(rings[at.down], at.column)
-}
-
-// How many times `upper` winds around `lower`: the sum of the signs where it passes over. The code
-// takes the other road, and halves the sum of all of their crossings.
-pub spec fn winding(nest: Tangle, upper: Loop, lower: Loop) -> Int {
-  nest.crossings.sum(at => if at.top != upper {
-    0
-  } else if at.across == upper and at.down == lower {
-    cross_product(nest.rings, at)
-  } else if at.down == upper and at.across == lower {
-    -cross_product(nest.rings, at)
-  } else {
-    0
-  })
-}
-
-// Whether every crossing of two loops is decided.
-pub spec fn is_settled(nest: Tangle, a: Loop, b: Loop) -> Bool {
-  every at in nest.crossings {
-    if (at.across == a and at.down == b) or (at.across == b and at.down == a) { at.top is not none }
-  }
-}
-
 pub type Tangle { pub readonly rings: List<Ring>, pub readonly crossings: List<Crossing> = [] }
   claim @rings.size > 0
   claim every crossing in @crossings {
@@ -125,6 +85,8 @@ pub type Tangle { pub readonly rings: List<Ring>, pub readonly crossings: List<C
   claim every crossing in @crossings {
     crossing.top is none or crossing.top == crossing.across or crossing.top == crossing.down
   }
+  // There's one crossing wherever two loops pass across each other, and none anywhere else.
+  claim every spot: Spot { count_at(@crossings, spot) == Int(is_crossed(@rings, spot)) }
   claim every crossing in @crossings { crossing.twist == cross_product(@rings, crossing) }
   // The loops are closed, so one leaves another as often as it enters it.
   claim every upper: Loop {
@@ -146,6 +108,11 @@ pub fn Tangle.lay(edit self, ring: Ring) -> Bool {
   newest = @rings.size
   var added = List<Crossing>()
   for earlier, other in @rings {
+    invariant every spot: Spot {
+      is_done = max(spot.across, spot.down) == newest and min(spot.across, spot.down) < earlier
+      count_at(added, spot) == Int(is_done and is_crossed(@rings + [ring], spot))
+    }
+
     added.append(crossings_between(earlier, other, newest, ring))
   }
 
@@ -161,12 +128,25 @@ fn crossings_between(a: Loop, ring_a: Ring, b: Loop, ring_b: Ring) -> List<Cross
     every lower: Loop { count_on_top(result, upper, lower) == 0 }
   }
 
+  claim every spot: Spot {
+    Spot { across, down, column, row } = spot
+    a_across = across == a and down == b and passes_across(ring_a, ring_b, column, row)
+    b_across = across == b and down == a and passes_across(ring_b, ring_a, column, row)
+    count_at(result, spot) == Int(a_across or b_across)
+  }
+
   crossings_along_rows(a, ring_a, b, ring_b) + crossings_along_rows(b, ring_b, a, ring_a)
 }
 
 // Finds where the top and bottom of one ring cross the sides of another. By the right-hand rule, a
 // crossing counts +1 if the lower strand passes from the upper strand's right to its left.
 fn crossings_along_rows(across: Loop, ring: Ring, down: Loop, other: Ring) -> List<Crossing> {
+  claim every spot: Spot {
+    is_this_pair = spot.across == across and spot.down == down
+    count_at(result, spot)
+      == Int(is_this_pair and passes_across(ring, other, spot.column, spot.row))
+  }
+
   corners: [(Int, Int, Sign); 4] = [
     (other.left, ring.top, 1),
     (other.right, ring.top, -1),
