@@ -41,7 +41,12 @@ pub fn Game.deal(birds: BirdCount, take nest: Tangle, edit rng: random.Rng) -> G
   }
 }
 
-pub fn Game.hand(self, seat: Seat) -> Hand { @hands[seat] }
+// The hands are shown once every crossing is decided. Until then a bird has only its `view`.
+pub fn Game.hand(self, seat: Seat) -> Hand {
+  proved require every crossing in @nest.crossings { crossing.top is not none }
+
+  @hands[seat]
+}
 
 fn Game.decided_count(self) -> Size { @nest.crossings.count(crossing => crossing.top is not none) }
 
@@ -100,15 +105,54 @@ pub fn winners(scores: [Int]) -> List<Seat> {
   found
 }
 
+// Whether two games differ only in who owns what.
+pub spec fn differ_only_in_hands(one: Game, other: Game) -> Bool {
+  identical(one.nest, other.nest) and one.hands.size == other.hands.size
+}
+
+// Whether two games differ only in the loops of the birds other than `seat`.
+pub spec fn differ_only_in_rivals(one: Game, other: Game, seat: Seat) -> Bool {
+  differ_only_in_hands(one, other)
+    and seat < one.hands.size
+    and one.hands[seat] == other.hands[seat]
+}
+
 // What a bird may know doesn't depend on the other birds' loops.
 pub proof fn view_hides_other_hands(one: Game, other: Game, seat: Seat) {
-  require identical(one.nest, other.nest), one.hands.size == other.hands.size
-  require seat < one.hands.size, one.hands[seat] == other.hands[seat]
+  require differ_only_in_rivals(one, other, seat)
   claim identical(one.view(seat), other.view(seat))
 }
 
 // Whose turn it is doesn't depend on anyone's loops.
 pub proof fn turn_ignores_hands(one: Game, other: Game) {
-  require identical(one.nest, other.nest), one.hands.size == other.hands.size
+  require differ_only_in_hands(one, other)
   claim one.seat_to_move() == other.seat_to_move()
+  claim one.moves_left_in_turn() == other.moves_left_in_turn()
+}
+
+// Nor does what a move does, or why it's refused.
+pub fn play_ignores_hands(
+  take one: Game,
+  take other: Game,
+  seat: Seat,
+  move: Move,
+) -> ProofOnly<Bool> fails nothing {
+  proved require differ_only_in_hands(one, other)
+  claim result
+
+  is_answered_alike = outcome_of(edit one, seat, move) == outcome_of(edit other, seat, move)
+  proof_only(is_answered_alike and differ_only_in_hands(one, other))
+}
+
+type Outcome = accepted | out_of_turn | refused(Refusal)
+
+fn outcome_of(edit played: Game, seat: Seat, move: Move) -> Outcome {
+  played.play(seat, move) catch e {
+    return match e {
+      NotYourTurn(_) => :out_of_turn
+      Refusal(refusal) => :refused(refusal)
+    }
+  }
+
+  :accepted
 }

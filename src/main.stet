@@ -6,8 +6,15 @@ import cli
 import net
 import tasks
 import server/listener
+import ./game { Game }
 import ./lobby { Shared }
+import ./round { Round }
 import ./talk
+
+// While a game lasts, its secrets come out only in a seat's view. That's taken just to show the
+// seat its board, or to play for it. secrecy.stet proves that neither gives away another seat's
+// loops.
+claim never uses Game.view except [Round.show_board, Round.play_for]
 
 data Options is cli.Cli {
   listen: net.Address,  // where players connect

@@ -1,4 +1,6 @@
 // A game as it's played: who sits in each seat, and what each player is told as it goes.
+part secrecy
+
 import random
 import ./command { Choice, Rejected }
 import ./computer
@@ -47,7 +49,7 @@ fn Round.begin(edit self, edit notices: List<Notice>) {
   }
 
   @play_computers(edit notices)
-  for seat in 0..@birds.size { @tell(edit notices, seat, @board(seat)) }
+  for seat in 0..@birds.size { @show_board(edit notices, seat) }
 }
 
 pub fn Round.is_over(self) -> Bool { @game.seat_to_move() is none }
@@ -67,11 +69,20 @@ fn Round.tell_all(self, edit notices: List<Notice>, text: Str) {
 }
 
 pub fn Round.look(self, edit notices: List<Notice>, name: Str) {
-  seat = @seat_of(name)
-  @tell(edit notices, seat, @board(seat))
+  // It's told to nobody but the player who asked.
+  claim notices.size >= old notices.size and notices[..old notices.size] == old notices
+  claim every notice in notices[old notices.size..] { notice.to == name }
+
+  @show_board(edit notices, @seat_of(name))
 }
 
-fn Round.board(self, seat: Seat) -> Text { "\n{describe(@game.view(seat))}\n{@prompt(seat)}" }
+// A board has a secret in it, so it's drawn and addressed in one place, and never returned.
+fn Round.show_board(self, edit notices: List<Notice>, seat: Seat) {
+  claim notices.size >= old notices.size and notices[..old notices.size] == old notices
+  claim every notice in notices[old notices.size..] { notice.to == @birds[seat].name }
+
+  @tell(edit notices, seat, "\n{describe(@game.view(seat))}\n{@prompt(seat)}")
+}
 
 fn describe(view: View) -> Text {
   View { nest, hand, .. } = view
@@ -159,7 +170,11 @@ fn Round.pass_turn(edit self, edit notices: List<Notice>) {
   @turn_began = Clock.monotonic()
   mover = @game.seat_to_move() else return @tell_all(edit notices, @ending())
   for seat in 0..@birds.size {
-    @tell(edit notices, seat, if seat == mover { @board(seat) } else { @prompt(seat) })
+    if seat == mover {
+      @show_board(edit notices, seat)
+    } else {
+      @tell(edit notices, seat, @prompt(seat))
+    }
   }
 }
 
@@ -182,6 +197,8 @@ pub fn Round.replace_player(edit self, edit notices: List<Notice>, name: Str) {
 }
 
 fn Round.ending(self) -> Text {
+  proved require @is_over()
+
   nest = @game.nest
   chains = shake.shake(nest)
   [
@@ -193,6 +210,8 @@ fn Round.ending(self) -> Text {
 }
 
 fn Round.scoreboard(self, chains: [Chain?]) -> Text {
+  proved require @is_over()
+
   scores = List.filled_by(@birds.size, seat => @game.hand(seat).score(chains))
   var lines = List<Text>()
   for seat, bird in @birds {
