@@ -159,6 +159,36 @@ test "two players take turns, and hear the same ending" with scenarios {
   })
 }
 
+// Each connection's whole transcript is held against the scores, which say who owned what.
+test "through looks, stalls and a departure, a player is shown only their own loops"
+    with scenarios {
+  with_server(() => {
+    names = ["ann", "bob", "cy"]
+    for name in names { arrive(name) }
+    var heard = List.filled_by(3, i => send(names[i], if i == 0 { "new\n" } else { "join 1\n" }))
+    heard[0] += send("ann", "start 4\n")
+    for turn in 0..5 {
+      for i, name in names { heard[i] += send(name, "look\n") }
+      wait(3m)
+    }
+
+    heard[2] += send("cy", "leave\n")
+    while not heard[0].contains("Type start to play again.") {
+      for i in 0..2 { heard[i] += send(names[i], "look\n") }
+      wait(3m)
+    }
+
+    heard[2] += receive("cy")
+    for i, name in names {
+      owned = heard[0].cut_text("{name} owned ").1?.words().list() else panic("no score for {name}")
+      marks = Set.of(heard[i].split('[').list()[1..].map(rest => "{rest.cut(']').0}"))
+      expect marks == Set.of(["{owned[0]}", "{owned[3]}"])
+    }
+
+    expect not heard[2].contains(" owned ")
+  })
+}
+
 test "a game that has started can't be joined or started again" with scenarios {
   with_server(() => {
     _ = start_pair()

@@ -34,7 +34,7 @@ test "a move is announced with what it did, and a refusal says what's wrong" {
 
 test "a scoreboard shows who owned what, and who won" {
   var sample = sample_round(1, 1)
-  (ann, bob) = (sample.game.hand(0), sample.game.hand(1))
+  (ann, bob) = (sample.game.view(0).hand, sample.game.view(1).hand)
   var chains = List<Chain?>.filled(sample.game.nest.rings.size, none)
   expect sample.scoreboard(chains).contains("\nEvery bird's loops fell, so nobody wins.\n")
 
@@ -49,31 +49,124 @@ test "a scoreboard shows who owned what, and who won" {
   expect lines[3] == "bob wins!"
 }
 
-// Two games differ only in the loops of bob and cy. Everyone makes the same choices in both, many
-// of them refused.
-test "nothing that a player hears before the scores depends on the others' loops" (seed: u32) {
-  var rng = random.new(seed), one = sample_round(seed, 0), other = sample_round(seed, 0)
-  while other.game.hand(0) != one.game.hand(0) or other.game.hand(1) == one.game.hand(1) {
-    other.game = redealt(one.game, edit rng)
+type Step = begin | look(Seat) | choose(Seat, Choice) | stall | leave(Seat)
+
+// Mostly a fair move by the player whose turn it is. Like a room, it lets only players act.
+fn Round.any_step(self, edit rng: random.Rng) -> Step {
+  players = List.filled_by(@birds.size, seat => Seat(seat)).filter(seat => @birds[seat].is_player)
+  anyone = players[rng.below(players.size)]
+  index = rng.below(@game.nest.crossings.size)
+  strand = if rng.chance(0.8) { @game.nest.crossings[index].down } else { rng.below(11) }
+  choice = Choice { number: index + 1, strand, is_over: rng.chance(0.5) }
+  match rng.below(40) {
+    0 => :leave(anyone)
+    1..=3 => :stall
+    4..=9 => :look(anyone)
+    10..=15 => :choose(anyone, choice)
+    else => :choose(@mover(), choice)
   }
-
-  var openings = [List<Notice>(), List<Notice>()]
-  one.begin(edit openings[0])
-  other.begin(edit openings[1])
-  expect openings[0].filter(it => it.to == "ann") == openings[1].filter(it => it.to == "ann")
-
-  while not one.is_over() {
-    name = names[if rng.chance(0.8) { one.mover() } else { rng.below(3) }]
-    index = rng.below(one.game.nest.crossings.size)
-    strand = if rng.chance(0.8) { one.game.nest.crossings[index].down } else { rng.below(11) }
-    choice = Choice { number: index + 1, strand, is_over: rng.chance(0.5) }
-    expect before_scores(one.heard("ann", name, choice))
-      == before_scores(other.heard("ann", name, choice))
-  }
-
-  expect one.game.nest.crossings == other.game.nest.crossings
 }
 
-fn redealt(dealt: Game, edit rng: random.Rng) -> Game { Game.deal(3, dealt.nest, edit rng) }
+// Returns what everyone is told, including any rejection.
+fn Round.take_step(edit self, step: Step) -> List<Notice> {
+  var notices = List<Notice>()
+  match step {
+    :begin => @begin(edit notices)
+    :look(seat) => @look(edit notices, @birds[seat].name)
+    :choose(seat, choice) => @play(edit notices, @birds[seat].name, choice) catch e {
+      notices.push(Notice { to: @birds[seat].name, text: e.message })
+    }
+    :stall => @finish_turn(edit notices)
+    :leave(seat) => @replace_player(edit notices, @birds[seat].name)
+  }
 
-fn before_scores(heard: Str) -> Text { heard.cut_text("\n\nann owned ").0 }
+  notices
+}
+
+// Any of the seats but one may have a computer bird.
+fn any_round(count: BirdCount, edit rng: random.Rng) -> Round {
+  nest = scatter.scatter(count, edit rng)
+  var birds =
+    List.filled_by(count, i => Bird { name: "b{i}", is_player: i == 0 or rng.chance(0.7) })
+  rng.shuffle(edit birds)
+  dealt = Game.deal(count, nest, edit rng)
+  Round { game: dealt, birds, rng: random.new(rng.next()), turn_began: Clock.monotonic() }
+}
+
+// The same round at the same point, but dealt from this seed.
+fn Round.redealt(self, seed: Int) -> Round {
+  var rng = random.new(seed)
+  Round { ..self, game: Game.deal(BirdCount(@birds.size), @game.nest, edit rng) }
+}
+
+// Finds a deal that gives `owner` the two loops that belong to nobody, and changes no other hand.
+fn Round.seed_that_swaps(self, owner: Seat) -> Int {
+  hands = List.filled_by(@birds.size, seat => @game.view(seat).hand)
+  var seed = 0
+  loop {
+    seed += 1
+    other = @redealt(seed)
+    is_swapped = every seat, hand in hands {
+      kept = other.game.view(seat).hand.loops().count(strand => hand.loops().has(strand))
+      kept == if seat == owner { 0 } else { 2 }
+    }
+
+    if is_swapped { return seed }
+  }
+}
+
+// Each step is also taken in a second round, which differs only in the loops of one bird.
+test "nothing that the others hear before the scores depends on a bird's loops" (
+  seed: Int,
+  count: BirdCount,
+) {
+  var rng = random.new(seed)
+  var one = any_round(count, edit rng), step: Step = :begin
+  owner: Seat = rng.below(count)
+  swapping = one.seed_that_swaps(owner)
+  name = copy one.birds[owner].name
+  loop {
+    var other = one.redealt(swapping)
+    heard = overheard(one.take_step(step), name)
+    heard_otherwise = overheard(other.take_step(step), name)
+
+    // When the computer plays for the owner, it rightly goes by the owner's loops. Once it has made
+    // a different move, the two games can't be compared.
+    is_played_for = not one.birds[owner].is_player or step is :stall
+    fork = if is_played_for {
+      first_other_move(heard, heard_otherwise, one.birds[owner].name)
+    } else {
+      none
+    }
+
+    if fork is some(at) {
+      expect heard[..at] == heard_otherwise[..at]
+    } else {
+      expect heard == heard_otherwise
+    }
+
+    if one.is_over() { return }
+    step = one.any_step(edit rng)
+  }
+}
+
+// What all but the owner are told, up to the scores.
+fn overheard(notices: [Notice], owner: Str) -> List<Notice> {
+  notices
+    .filter(notice => notice.to != owner)
+    .map(notice => Notice { to: notice.to, text: before_scores(notice.text) })
+}
+
+fn before_scores(text: Str) -> Text {
+  if text.contains("The wind shakes") { text.cut_text(" owned ").0 } else { text }
+}
+
+// The first place where both lists announce a move by `mover`, and it isn't the same move.
+fn first_other_move(one: [Notice], other: [Notice], mover: Str) -> Size? {
+  for at in 0..min(one.size, other.size) {
+    moves = [one[at], other[at]].map(notice => "{notice.text.cut('.').0}")
+    if moves.all(move => move.starts_with("{mover} puts ")) and moves[0] != moves[1] { return at }
+  }
+
+  none
+}
