@@ -12,9 +12,9 @@ import ./round { Round }
 import ./talk
 
 // While a game lasts, its secrets come out only in a seat's view. That's taken just to show the
-// seat its board, or to play for it. secrecy.stet proves that neither gives away another seat's
+// seat its board, or to pick its move. secrecy.stet proves that neither gives away another seat's
 // loops.
-claim never uses Game.view except [Round.show_board, Round.play_for]
+claim never uses Game.view except [Round.show_board, Round.computer_move]
 
 data Options is cli.Cli {
   listen: net.Address,  // where players connect

@@ -159,8 +159,11 @@ fn Round.play_computers(edit self, edit notices: List<Notice>) {
   }
 }
 
+// The move that the computer would make for the bird whose turn it is.
+fn Round.computer_move(edit self) -> Move { computer.choose_move(@game.view(@mover()), edit @rng) }
+
 fn Round.play_for(edit self, edit notices: List<Notice>, seat: Seat) {
-  move = computer.choose_move(@game.view(seat), edit @rng)
+  move = @computer_move()
   @apply(edit notices, seat, move) catch _ { panic("a computer bird's move was refused") }
 }
 

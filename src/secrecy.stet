@@ -14,3 +14,16 @@ pub fn board_hides_rivals(one: Round, redealt: Game, seat: Seat) -> Bool fails n
   other.show_board(edit told_otherwise, seat)
   told == told_otherwise
 }
+
+// The computer can't cheat. Its move doesn't depend on the loops of the birds that it's playing
+// against, and nor does the generator that it leaves for its next move.
+pub fn computer_ignores_rivals(take one: Round, redealt: Game, seat: Seat) -> ProofOnly<Bool>
+    fails nothing {
+  proved require one.game.seat_to_move() == seat
+  proved require game.differ_only_in_rivals(one.game, redealt, seat)
+  claim result
+
+  var other = Round { ..one, game: redealt }
+  is_same_move = one.computer_move() == other.computer_move()
+  proof_only(is_same_move and identical(one.rng, other.rng))
+}
