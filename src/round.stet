@@ -28,12 +28,20 @@ fn fresh_rng() -> random.Rng { random.new(Random.below(Int.max_value())) }
 pub fn Round.start(edit notices: List<Notice>, players: [Text], count: BirdCount) -> Round {
   require players.size <= count
 
+  // The deal is seeded by the last random number that was drawn, which is one of too many to
+  // search.
+  claim before Game.deal(_, _, generator) {
+    last Random.below(limit) returned seed
+      and limit >= 1 << 62
+      and identical(generator, random.new(seed))
+  }
+
   var birds = players.map(name => Bird { name, is_player: true })
   for number in 1..=count - players.size {
     birds.push(Bird { name: "robo-{number}", is_player: false })
   }
 
-  var nest_rng = fresh_rng(), deal_rng = fresh_rng(), rng = fresh_rng()
+  var rng = fresh_rng(), nest_rng = fresh_rng(), deal_rng = fresh_rng()
   rng.shuffle(edit birds)
   dealt = Game.deal(count, scatter.scatter(count, edit nest_rng), edit deal_rng)
   var started = Round { game: dealt, birds, rng, turn_began: Clock.monotonic() }

@@ -49,6 +49,37 @@ test "a scoreboard shows who owned what, and who won" {
   expect lines[3] == "bob wins!"
 }
 
+fn start_pair() -> Round {
+  var notices = List<Notice>()
+  Round.start(edit notices, ["ann", "bob"], 2)
+}
+
+// The loops of the first seat, and then those of the second.
+fn Round.deal(self) -> List<Loop> { @game.view(0).hand.loops() + @game.view(1).hand.loops() }
+
+test "each game has its own nest, and any order of turns and any deal may come up" {
+  rounds = List.filled_by(600, _ => start_pair())
+  expect Set.of(rounds.map(it => it.deal())).size == 6 * 6
+  expect 240 < rounds.count(it => it.birds[0].name == "ann") < 360
+  expect rounds.count(it => it.game.nest.rings == rounds[0].game.nest.rings) == 1
+}
+
+// A game starts from three random numbers. If the deal shared one with anything that a player can
+// see, that would give it away.
+test "any deal may go with the same nest, order of turns and computer moves" {
+  rounds = List.filled_by(400, deal_seed => {
+    for answer in [1, 2, deal_seed] { Random.below.answer_next(answer) }
+    start_pair()
+  })
+
+  expect Set.of(rounds.map(it => it.deal())).size == 6 * 6
+  expect rounds.all(it => it.game.nest.rings == rounds[0].game.nest.rings)
+  expect rounds.all(it => it.birds == rounds[0].birds)
+  expect Set.of(rounds.map(it => first_draw(it.rng))).size == 1
+}
+
+fn first_draw(take rng: random.Rng) -> u64 { rng.next() }
+
 type Step = begin | look(Seat) | choose(Seat, Choice) | stall | leave(Seat)
 
 // Mostly a fair move by the player whose turn it is. Like a room, it lets only players act.
