@@ -41,6 +41,23 @@ test "the table says what each crossing counts, and what would make a pair hold"
   expect pair_table(decided(plus_sign(), [0, 0, 1, 1])).contains("O-A   slips")
 }
 
+// Players choose their moves by this, so it's compared with what each choice really leads to.
+test "what's said of a pair with one crossing left comes true" {
+  tops: List<Loop> = [each(0, 1), each(0, 1), each(0, 1), each(0, 1)]
+  last = each(0..4)
+  var nest = plus_sign()
+  for index, top in tops {
+    if index != last { nest.decide(index, top) }
+  }
+
+  forecast = outlook(nest, 0, 1)
+  nest.decide(last, tops[last])
+  was_promised =
+    forecast == "holds either way" or forecast == "holds if {letter(tops[last])} tops {last + 1}"
+  expect nest.holds(0, 1) == was_promised
+  expect outlook(nest, 0, 1).starts_with(if was_promised { "HOLDS" } else { "slips" })
+}
+
 test "every crossing's number can be read, in 80 columns" (seed: Int, birds: BirdCount) {
   var rng = random.new(seed)
   nest = scatter.scatter(birds, edit rng)

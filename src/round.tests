@@ -201,3 +201,69 @@ fn first_other_move(one: [Notice], other: [Notice], mover: Str) -> Size? {
 
   none
 }
+
+// Plays a round to its end. Returns the round, and all that's said to a player who stays in it.
+fn play_out(count: BirdCount, seed: Int) -> (Round, List<Text>) {
+  var rng = random.new(seed)
+  var played = any_round(count, edit rng)
+  var notices = played.take_step(:begin)
+  while not played.is_over() {
+    step = played.any_step(edit rng)
+    if step is :leave(seat) and played.birds[seat].name == "b0" { continue }
+    notices.append(played.take_step(step))
+  }
+
+  (played, notices.filter(notice => notice.to == "b0").map(notice => notice.text))
+}
+
+// How many holds each loop that stays is from the hoop, going only by what the announcements said.
+fn announced_depths(heard: [Text]) -> Map<Text, Int> {
+  holds = heard
+    .filter(text => text.contains(" puts ") and text.contains(": HOLDS"))
+    .map(text => "{text.cut(':').0.last_bytes(3)}")
+  var depths = Map<Text, Int>.of_pairs([("O", 0)])
+  for depth in 0..holds.size {
+    for pair in holds {
+      for (upper, lower) in [(pair[..1], pair[2..]), (pair[2..], pair[..1])] {
+        if depths.get(upper) == depth and not depths.has(lower) { depths[lower] = depth + 1 }
+      }
+    }
+  }
+
+  depths
+}
+
+test "the last picture, the verdicts and the scores all follow from the holds that were announced" (
+  seed: Int,
+  count: BirdCount,
+) {
+  (played, heard) = play_out(count, seed)
+  depths = announced_depths(heard)
+  ending = heard[heard.size - 1]
+  [_, drawing, verdicts, scores] = ending.split_text("\n\n").list() else panic("a strange ending")
+
+  // A loop is drawn with its letter at each of its corners.
+  for strand in 0..played.game.nest.rings.size {
+    stays = depths.has(letter(strand))
+    expect drawing.count(letter(strand)) == if stays { 4 } else { 0 }
+    if strand > 0 {
+      expect verdicts.count("{letter(strand)} stays, ") == Int(stays)
+      expect verdicts.count("{letter(strand)} falls: ") == Int(not stays)
+    }
+  }
+
+  lines = scores.lines()
+  var totals = List<Int>()
+  for seat, bird in played.birds {
+    owned = played.game.hand(seat).loops().map(strand => "{letter(strand)}")
+    shown =
+      owned.map(name => if depths.get(name) is some(n) { "{name} ({n})" } else { "{name} (fell)" })
+    totals.push(owned.sum(name => depths.get(name) else 0))
+    expect lines[seat].starts_with("{bird.name} owned {shown.join(" and ")}: {totals[seat]} point")
+  }
+
+  for seat, bird in played.birds {
+    is_winner = totals[seat] > 0 and totals.max() == totals[seat]
+    expect lines[count].words().has(bird.name) == is_winner
+  }
+}
