@@ -97,6 +97,10 @@ pub fn Game.play(edit self, seat: Seat, move: Move) fails NotYourTurn | Refusal 
 
 // The seats with the most points, or nobody if all of the birds' loops fell.
 pub fn winners(scores: [Int]) -> List<Seat> {
+  claim every seat: Seat {
+    result.has(seat) == (seat < scores.size and scores[seat] > 0 and scores.max() == scores[seat])
+  }
+
   var found = List<Seat>()
   for seat, score in scores {
     if score > 0 and scores.all(other => other <= score) { found.push(seat) }
