@@ -43,8 +43,28 @@ fn cause_of_fall(nest: Tangle, strand: Loop) -> Cause {
 
 // `chains` is what shaking this nest gave. The loops that stay come first.
 pub fn explain(nest: Tangle, chains: [Chain?]) -> Text {
+  proved require chains == shake.shake(nest)
+  proved require every crossing in nest.crossings { crossing.top is not none }
+
+  // A fall is reported only of a loop that fell, and a slip only where the signs add up to zero.
+  claim before explain_fall(_, strand) { shake.shake(nest)[strand] is none }
+  claim before explain_slip(_, strand, other) { nest.signed_count(strand, other) == 0 }
+
+  // No fall is left out.
+  claim every strand, found in chains {
+    if found is none {
+      any explain_fall(_, fallen) returned _ { fallen == strand }
+    }
+  }
+
   var stays = List<Text>(), falls = List<Text>()
   for strand, found in chains {
+    invariant every done in 0..strand {
+      if chains[done] is none {
+        any explain_fall(_, fallen) returned _ { fallen == done }
+      }
+    }
+
     if strand == hoop { continue }
     match found {
       some(chain) => stays.push("{letter(strand)} stays, by the chain {joined(chain, "-")}.")

@@ -17,7 +17,7 @@ pub spec fn is_chain(nest: Tangle, chain: [Loop], end: Int) -> Bool {
 // Returns, for each loop, a shortest chain that keeps it up, or none if it falls.
 pub fn shake(nest: Tangle) -> List<Chain?> {
   claim terminates
-  claim result.size == nest.rings.size
+  claim result.size == nest.rings.size and result[hoop] is not none
 
   // A loop that stays comes with a true chain. A loop that has any chain stays, and the chain that
   // it's given is no longer than that one.
@@ -28,6 +28,13 @@ pub fn shake(nest: Tangle) -> List<Chain?> {
   claim every strand, found in result {
     every chain: Chain {
       if is_chain(nest, chain, strand) { found is some(kept) and kept.size <= chain.size }
+    }
+  }
+
+  // A loop that falls holds only loops that fall too, as its explanation will say.
+  claim every strand, found in result {
+    every partner in 0..result.size {
+      if found is none and nest.holds(partner, strand) { result[partner] is none }
     }
   }
 

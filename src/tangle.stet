@@ -203,6 +203,10 @@ pub fn Tangle.linking_number(self, a: Loop, b: Loop) -> Int {
 pub fn Tangle.holds(self, a: Loop, b: Loop) -> Bool {
   claim if is_settled(self, a, b) { result == (winding(self, a, b) != 0) }
 
+  // Halving drops nothing, so the crossings of two loops that slip really do add up to zero.
+  claim if is_settled(self, a, b) { result == (@signed_count(a, b) != 0) }
+
+  proof counts_agree(self, a, b)
   @linking_number(a, b) != 0
 }
 
