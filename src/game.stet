@@ -55,6 +55,9 @@ fn Game.decided_count(self) -> Size { @nest.crossings.count(crossing => crossing
 pub fn Game.seat_to_move(self) -> Seat? {
   claim (result is none) == every crossing in @nest.crossings { crossing.top is not none }
   claim if result is some(seat) { seat < @hands.size }
+  claim if result is some(seat) and @nest.crossings.all(crossing => crossing.top is none) {
+    seat == 0 and @moves_left_in_turn() == 1
+  }
 
   if @nest.undecided_count() == 0 { return none }
   (@decided_count() + 1) / 2 % @hands.size
@@ -84,10 +87,20 @@ pub fn Game.play(edit self, seat: Seat, move: Move) fails NotYourTurn | Refusal 
       and old @nest.crossings[move.index].top is none
       and old @nest.crossings[move.index].involves(move.top))
   claim if fails { identical(self, old self) }
+  claim @nest.rings == old @nest.rings and @nest.crossings.size == old @nest.crossings.size
   claim if succeeds {
     every i, crossing in old @nest.crossings {
       @nest.crossings[i]
         == if i == move.index { tangle.Crossing { ..crossing, top: move.top } } else { crossing }
+    }
+  }
+
+  // A bird keeps the turn until its moves are used up, and then the next seat gets two.
+  claim if succeeds and @seat_to_move() is some(next) {
+    if (old self).moves_left_in_turn() > 1 {
+      next == seat and @moves_left_in_turn() == 1
+    } else {
+      next == (seat + 1) % @hands.size and @moves_left_in_turn() == min(2, @nest.undecided_count())
     }
   }
 

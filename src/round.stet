@@ -9,7 +9,7 @@ import ./game { Game, Move, Seat, View }
 import ./picture { crossing_number, letter }
 import ./scatter { BirdCount }
 import ./shake { Chain }
-import ./tangle { Loop, Refusal }
+import ./tangle { Loop, Refusal, Tangle }
 
 pub const turn_minutes = 3
 
@@ -19,6 +19,18 @@ pub data Notice { to: Text, text: Text }
 data Bird { name: Text, is_player: Bool }
 
 pub type Round { game: Game, birds: List<Bird>, rng: random.Rng, turn_began: MonotonicTime }
+  // Whoever moves, stalls or leaves, a crossing that has been decided never changes.
+  claim every method { keeps_decisions(old @game.nest, @game.nest) }
+
+// Whether it's a player's turn, and not a computer bird's.
+pub spec fn waits_for_player(now: Round) -> Bool {
+  now.game.seat_to_move() is some(seat) and seat < now.birds.size and now.birds[seat].is_player
+}
+
+spec fn keeps_decisions(was: Tangle, now: Tangle) -> Bool {
+  now.crossings.size == was.crossings.size
+    and every i, crossing in was.crossings { crossing.top is none or now.crossings[i] == crossing }
+}
 
 // The nest, the deal and the computer's moves each get their own generator, so that what's public
 // says nothing about the deal.
@@ -109,6 +121,33 @@ fn Round.prompt(self, seat: Seat) -> Text {
 }
 
 pub fn Round.play(edit self, edit notices: List<Notice>, name: Str, choice: Choice) fails Rejected {
+  // A choice is accepted only from the player whose turn it is, and does just what they asked.
+  claim if succeeds {
+    old @game.seat_to_move() is some(seat) and old @birds[seat].name == name
+  }
+
+  claim if succeeds {
+    (was, now) =
+      (old @game.nest.crossings[choice.number - 1], @game.nest.crossings[choice.number - 1])
+    was.top is none
+      and (was.across == choice.strand or was.down == choice.strand)
+      and now.top is some(top)
+      and (top == choice.strand) == choice.is_over
+  }
+
+  // It isn't refused if it's that player's, and names an open crossing and one of its loops.
+  claim if old @game.seat_to_move() is some(seat)
+      and every i, bird in old @birds { (bird.name == name) == (i == seat) }
+      and old @game.nest.crossings.get(choice.number - 1) is some(was)
+      and was.top is none
+      and (was.across == choice.strand or was.down == choice.strand) {
+    succeeds
+  }
+
+  // One that's refused changes nothing, not even the turn clock, and nobody else hears of it.
+  claim if fails { identical(self, old self) and notices == old notices }
+  claim before Round.computer_move(now) { not waits_for_player(now) }
+
   seat = @seat_of(name)
   move = @move_for(choice)
   @apply(edit notices, seat, move) catch e {
@@ -193,6 +232,8 @@ pub fn Round.is_overdue(self, now: MonotonicTime) -> Bool { now - @turn_began >=
 
 // The computer decides what's left of this one turn. The player keeps the seat.
 pub fn Round.finish_turn(edit self, edit notices: List<Notice>) {
+  claim @birds == old @birds
+
   seat = @mover()
   @tell_all(edit notices, "{@birds[seat].name} is out of time, so the computer finishes the turn.")
   while @game.seat_to_move() == seat { @play_for(edit notices, seat) }
@@ -201,6 +242,10 @@ pub fn Round.finish_turn(edit self, edit notices: List<Notice>) {
 
 // A computer bird takes over a player's seat and loops.
 pub fn Round.replace_player(edit self, edit notices: List<Notice>, name: Str) {
+  // Nobody else loses a seat, or has a move made for them.
+  claim every seat, bird in old @birds { bird.name == name or @birds[seat] == bird }
+  claim before Round.computer_move(now) { not waits_for_player(now) }
+
   seat = @seat_of(name)
   @birds[seat] = Bird { name: "robo-for-{name}", is_player: false }
   @tell_all(edit notices, "{@birds[seat].name} takes over the seat.")
