@@ -8,12 +8,28 @@ type Endings = u64
 
 data Pair { a: Loop, b: Loop, undecided: List<Size>, holds_in: Endings }
 
+// Whether the crossings that a Pair lists are undecided ones between its two loops.
+spec fn is_true_to(nest: Tangle, pair: Pair) -> Bool {
+  every index in pair.undecided {
+    index < nest.crossings.size
+      and nest.crossings[index].top is none
+      and nest.crossings[index].joins(pair.a, pair.b)
+  }
+}
+
 // Settles the pair that matters most, if there's one that it can finish this turn. Otherwise the
 // next bird may finish what it starts, so it starts the pair that matters least.
 pub fn choose_move(view: View, edit rng: random.Rng) -> Move {
+  // A move that was refused would leave the game stuck.
+  claim view.nest.crossings.get(result.index) is some(crossing)
+    and crossing.top is none
+    and (crossing.across == result.top or crossing.down == result.top)
+
   View { nest, hand, birds, moves_left } = view
   var pairs = nest.pairs().map(((a, b)) => imagine(nest, a, b, edit rng))
+  prove every pair in pairs { is_true_to(nest, pair) }
   rng.shuffle(edit pairs)
+  prove every pair in pairs { is_true_to(nest, pair) }
   weights = loop_weights(nest, hand, birds)
   options = pairs
     .filter(pair => not pair.undecided.is_empty())
@@ -22,6 +38,8 @@ pub fn choose_move(view: View, edit rng: random.Rng) -> Move {
   (pair, gain) = within_reach.max_by(((_, gain)) => gain.abs())
     else options.min_by(((_, gain)) => gain.abs())
     else panic("there's no crossing left to decide")
+
+  prove is_true_to(nest, pair)
 
   // The further a pair's count is from zero, the likelier it is to hold.
   index = pair.undecided[0]
@@ -35,6 +53,8 @@ pub fn choose_move(view: View, edit rng: random.Rng) -> Move {
 }
 
 fn imagine(nest: Tangle, a: Loop, b: Loop, edit rng: random.Rng) -> Pair {
+  claim is_true_to(nest, result)
+
   undecided = nest.meetings(a, b).filter(index => nest.crossings[index].top is none)
   so_far = nest.signed_count(a, b)
   var holds_in: Endings = 0

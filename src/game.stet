@@ -95,6 +95,8 @@ pub fn Game.play(edit self, seat: Seat, move: Move) fails NotYourTurn | Refusal 
     }
   }
 
+  claim if succeeds { @nest.undecided_count() == old @nest.undecided_count() - 1 }
+
   // A bird keeps the turn until its moves are used up, and then the next seat gets two.
   claim if succeeds and @seat_to_move() is some(next) {
     if (old self).moves_left_in_turn() > 1 {

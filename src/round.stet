@@ -22,7 +22,8 @@ pub type Round { game: Game, birds: List<Bird>, rng: random.Rng, turn_began: Mon
   // Whoever moves, stalls or leaves, a crossing that has been decided never changes.
   claim every method { keeps_decisions(old @game.nest, @game.nest) }
 
-// Whether it's a player's turn, and not a computer bird's.
+// Whether it's a player's turn, and not a computer bird's. Nothing would wake a round that stopped
+// at a computer bird's turn, so each change claims that it doesn't.
 pub spec fn waits_for_player(now: Round) -> Bool {
   now.game.seat_to_move() is some(seat) and seat < now.birds.size and now.birds[seat].is_player
 }
@@ -48,6 +49,8 @@ pub fn Round.start(edit notices: List<Notice>, players: [Text], count: BirdCount
       and identical(generator, random.new(seed))
   }
 
+  claim result.is_over() or waits_for_player(result)
+
   var birds = players.map(name => Bird { name, is_player: true })
   for number in 1..=count - players.size {
     birds.push(Bird { name: "robo-{number}", is_player: false })
@@ -62,6 +65,8 @@ pub fn Round.start(edit notices: List<Notice>, players: [Text], count: BirdCount
 }
 
 fn Round.begin(edit self, edit notices: List<Notice>) {
+  claim @is_over() or waits_for_player(self)
+
   order = @birds.map(bird => bird.name).join(", ")
   @tell_all(edit notices, "\nThe grass is scattered. Order of turns: {order}.")
   if @birds.count(bird => bird.is_player) > 1 {
@@ -147,6 +152,7 @@ pub fn Round.play(edit self, edit notices: List<Notice>, name: Str, choice: Choi
   // One that's refused changes nothing, not even the turn clock, and nobody else hears of it.
   claim if fails { identical(self, old self) and notices == old notices }
   claim before Round.computer_move(now) { not waits_for_player(now) }
+  claim if waits_for_player(old self) { @is_over() or waits_for_player(self) }
 
   seat = @seat_of(name)
   move = @move_for(choice)
@@ -201,7 +207,13 @@ fn Round.apply(edit self, edit notices: List<Notice>, seat: Seat, move: Move) {
 }
 
 fn Round.play_computers(edit self, edit notices: List<Notice>) {
+  claim terminates
+  claim @is_over() or waits_for_player(self)
+  claim @game.nest.undecided_count() <= old @game.nest.undecided_count()
+
   while @game.seat_to_move() is some(seat) and not @birds[seat].is_player {
+    decreases @game.nest.undecided_count()
+
     @play_for(edit notices, seat)
   }
 }
@@ -210,12 +222,19 @@ fn Round.play_computers(edit self, edit notices: List<Notice>) {
 fn Round.computer_move(edit self) -> Move { computer.choose_move(@game.view(@mover()), edit @rng) }
 
 fn Round.play_for(edit self, edit notices: List<Notice>, seat: Seat) {
+  proved require @game.seat_to_move() == seat
+  claim Round.apply never failed
+  claim @game.nest.undecided_count() < old @game.nest.undecided_count()
+
   move = @computer_move()
   @apply(edit notices, seat, move) catch _ { panic("a computer bird's move was refused") }
 }
 
 // Carries on to the next player's turn, or to the end of the game.
 fn Round.pass_turn(edit self, edit notices: List<Notice>) {
+  claim @is_over() or waits_for_player(self)
+  claim @game.nest.undecided_count() <= old @game.nest.undecided_count()
+
   @play_computers(edit notices)
   @turn_began = Clock.monotonic()
   mover = @game.seat_to_move() else return @tell_all(edit notices, @ending())
@@ -234,9 +253,18 @@ pub fn Round.is_overdue(self, now: MonotonicTime) -> Bool { now - @turn_began >=
 pub fn Round.finish_turn(edit self, edit notices: List<Notice>) {
   claim @birds == old @birds
 
+  // However often players stall, the game gets nearer its end.
+  claim @game.nest.undecided_count() < old @game.nest.undecided_count()
+  claim @is_over() or waits_for_player(self)
+
   seat = @mover()
   @tell_all(edit notices, "{@birds[seat].name} is out of time, so the computer finishes the turn.")
-  while @game.seat_to_move() == seat { @play_for(edit notices, seat) }
+  while @game.seat_to_move() == seat {
+    decreases @game.nest.undecided_count()
+
+    @play_for(edit notices, seat)
+  }
+
   @pass_turn(edit notices)
 }
 
@@ -245,6 +273,7 @@ pub fn Round.replace_player(edit self, edit notices: List<Notice>, name: Str) {
   // Nobody else loses a seat, or has a move made for them.
   claim every seat, bird in old @birds { bird.name == name or @birds[seat] == bird }
   claim before Round.computer_move(now) { not waits_for_player(now) }
+  claim if waits_for_player(old self) { @is_over() or waits_for_player(self) }
 
   seat = @seat_of(name)
   @birds[seat] = Bird { name: "robo-for-{name}", is_player: false }
