@@ -78,3 +78,36 @@ test "whatever players do, each is in just the room that lists them" (steps: Lis
   for who in Who.all { state.depart(edit tx, who.name) }
   expect state.rooms.is_empty() and state.players.is_empty()
 }
+
+// Five players begin in two games, and do what they like. Then they all stop typing for good.
+test "whoever leaves or stalls, the clock finishes each game that has two players in it" (
+  steps: List<(Who, Action)>,
+) {
+  var state = Lobby {}, tx = Tx.for_test()
+  for who in Who.all { expect state.arrive(edit tx, who.name) }
+  for (name, line) in [
+    ("ann", "new"),
+    ("bob", "join 1"),
+    ("cy", "join 1"),
+    ("ann", "start 4"),
+    ("dee", "new"),
+    ("eve", "join 2"),
+    ("eve", "start"),
+  ] {
+    _ = state.type_line(name, line)
+  }
+
+  for (who, action) in steps { state.act(who.name, action) }
+
+  // The largest game has 21 turns.
+  for _ in 0..21 { state.act("ann", :stall) }
+  for number in state.rooms.keys() {
+    members = copy state.rooms.at(number).members
+    if members.size < 2 { continue }
+    for name in members {
+      expect state.type_line(name, "look") fails Rejected {
+        message: "No game has started. Type start to begin one.",
+      }
+    }
+  }
+}

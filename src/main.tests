@@ -1,5 +1,6 @@
 // These tests run the real main on a simulated network and clock, so a wait takes no time and a
 // race can be repeated.
+import sim
 import tasks
 import server/scenarios { checkpoint, close, send_sigterm, wait, write_bytes }
 
@@ -242,6 +243,49 @@ test "a turn lasts three minutes, whatever its player types meanwhile" with scen
     // The slow player still has the seat.
     _ = take_turns(first)
     expect send(second, "look\n").contains("Your turn")
+  })
+}
+
+test "another player's lines, or leaving, don't give the slow player more time" with scenarios {
+  with_server(() => {
+    names = ["ann", "bob", "cy"]
+    for i, name in names {
+      arrive(name)
+      _ = send(name, if i == 0 { "new\n" } else { "join 1\n" })
+    }
+
+    order = send("ann", "start\n").cut_text("Order of turns: ").1?.cut('.').0 else panic("no order")
+    [first, second, third] = order.split_text(", ").list() else panic("not three birds")
+    wait(2m)
+    _ = send(second, "1 O\nlook\nstart\n")
+    close(third)
+    wait(55s)
+    expect not receive(second).contains("out of time")
+
+    wait(6s)
+    expect receive(second).starts_with("{first} is out of time")
+  })
+}
+
+test "when a move, a departure and the clock coincide, each crossing is decided once"
+    with scenarios {
+  with_server(() => {
+    (first, second) = start_pair()
+    wait(179s)
+    names = [first, second]
+    lines = ["1 O\n", "leave\n"]
+    replies = simulate(only: [], () => tasks.map_index(2, i => {
+      _ = tasks.sleep(250ms * Sim.below(8))
+      send(names[i], lines[i])
+    }))
+
+    var heard = replies[0] + send(first, "look\n")
+    while heard.lines().last()?.cut_text("For example: ").1 is some(example) {
+      heard = heard + send(first, "{example}\n")
+    }
+
+    for number in 1..=24 { expect heard.count(" at {number}. ") == 1 }
+    expect heard.count("{first} puts ") == 12 and heard.count("The wind shakes the nest") == 1
   })
 }
 
