@@ -111,3 +111,34 @@ test "whoever leaves or stalls, the clock finishes each game that has two player
     }
   }
 }
+
+// Starts a game in room 1 between this many players, who are named p0, p1 and so on.
+fn lobby_in_play(player_count: Int) -> Lobby {
+  var state = Lobby {}, tx = Tx.for_test()
+  for i in 0..player_count {
+    expect state.arrive(edit tx, "p{i}")
+    _ = state.type_line("p{i}", if i == 0 { "new" } else { "join 1" })
+  }
+
+  _ = state.type_line("p0", "start")
+  state
+}
+
+test "a turn is finished only if it's still overdue, for two, three or four players" {
+  var state = lobby_in_play(each(2, 3, 4)), tx = Tx.for_test()
+  state.finish_overdue_turn(edit tx, 1, Clock.monotonic() + 179s)
+  expect not state.take_outbox("p0").text.contains(" puts ")
+
+  state.finish_overdue_turn(edit tx, 1, Clock.monotonic() + 180s)
+  expect state.take_outbox("p0").text.count(" puts ") == 1
+}
+
+test "a player who leaves on the last turn ends the game, and the room can play again" {
+  var state = lobby_in_play(2)
+  for _ in 0..12 { state.act("p0", :stall) }
+  is_p0_to_move = state.type_line("p0", "look").contains("Your turn, with 1 crossing")
+  (leaver, stayer) = if is_p0_to_move { ("p0", "p1") } else { ("p1", "p0") }
+  _ = state.type_line(leaver, "leave")
+  expect state.take_outbox(stayer).text.ends_with("Type start to play again.\n")
+  expect state.type_line(stayer, "start").contains("The grass is scattered.")
+}

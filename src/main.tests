@@ -212,11 +212,11 @@ test "when two players claim one crossing at once, it's decided once" with scena
   })
 }
 
-test "the computer takes over from a player who's cut off" with scenarios {
+test "the computer takes over from a player who quits or is cut off" with scenarios {
   with_server(() => {
     (first, second) = start_pair()
     (leaver, stayer) = each((first, second), (second, first))
-    close(leaver)
+    if each(true, false) { close(leaver) } else { _ = send(leaver, "quit\n") }
     expect receive(stayer)
       .starts_with("{leaver} has left.\nrobo-for-{leaver} takes over the seat.\n")
 

@@ -1,11 +1,13 @@
 // A room of players, who play one game after another. Its methods use no socket. They add what each
 // player is told to `notices`.
 import ./command { Choice, Rejected }
-import ./round { Notice, Round }
+import ./round { Notice, Round, waits_for_player }
 import ./scatter { BirdCount, max_birds }
 
 // While there's a round, every member has a seat in it.
 pub type Room { pub readonly members: List<Text> = [], round: Round? = none }
+  // A room never keeps a game that's over, or one that has stopped at a computer bird's turn.
+  claim if @round is some(current) { waits_for_player(current) }
 
 pub fn Room.new() -> Room { Room {} }
 
@@ -29,7 +31,7 @@ pub fn Room.leave(edit self, edit notices: List<Notice>, name: Str) {
   @members.retain(member => member != name)
   @tell_all(edit notices, "{name} has left.")
   if edit @round is some(current) { current.replace_player(edit notices, name) }
-  @clear_finished_round()
+  clear_if_over(edit @round)
 }
 
 // With no `birds`, the members play each other, or a lone member plays one computer bird.
@@ -41,6 +43,7 @@ pub fn Room.start(edit self, edit notices: List<Notice>, birds: BirdCount?) fail
   }
 
   @round = Round.start(edit notices, @members, count)
+  clear_if_over(edit @round)
 }
 
 pub fn Room.look(self, edit notices: List<Notice>, name: Str) fails Rejected {
@@ -50,7 +53,7 @@ pub fn Room.look(self, edit notices: List<Notice>, name: Str) fails Rejected {
 pub fn Room.play(edit self, edit notices: List<Notice>, name: Str, choice: Choice) fails Rejected {
   edit current = @round else fail no_game()
   current.play(edit notices, name, choice)
-  @clear_finished_round()
+  clear_if_over(edit @round)
 }
 
 // A player who keeps nobody waiting may think for as long as they like.
@@ -60,11 +63,11 @@ pub fn Room.is_overdue(self, now: MonotonicTime) -> Bool {
 
 pub fn Room.finish_turn(edit self, edit notices: List<Notice>) {
   if edit @round is some(current) { current.finish_turn(edit notices) }
-  @clear_finished_round()
+  clear_if_over(edit @round)
 }
 
-fn Room.clear_finished_round(edit self) {
-  if @round is some(current) and current.is_over() { @round = none }
+fn clear_if_over(edit played: Round?) {
+  if played is some(current) and current.is_over() { played = none }
 }
 
 fn no_game() -> Rejected {
