@@ -46,3 +46,44 @@ test "every fall is explained, and each sum that's shown is right" (seed: Int) {
 
   for line in lines { expect line.count("+1") == line.count("-1") }
 }
+
+fn loops_in(text: Str, separator: Str) -> List<Loop> {
+  text.split_text(separator).map(word => picture.loop_named(word) else panic("{word} isn't a loop"))
+}
+
+// The text is read back as a player would read it, and each statement is held against the nest.
+test "the chains, partners and slips that are named are the real ones" (seed: Int) {
+  nest = any_tangle(seed)
+  if nest.rings.size > 11 { return }
+  chains = shake.shake(nest)
+  everyone = List.filled_by(nest.rings.size, strand => Loop(strand))
+  var subject = hoop, slips = List<(Loop, Loop)>()
+  for line in explain(nest, chains).lines() {
+    if not line.starts_with(" ") { subject = loops_in(line[..1], " ")[0] }
+    if line.cut_text("by the chain ").1 is some(rest) {
+      expect chains[subject] == loops_in(rest.trim_suffix("."), "-")
+    } else if line.cut_text("it holds only ").1 is some(rest) {
+      expect loops_in(rest.cut(',').0, " and ")
+        == everyone.filter(other => nest.holds(other, subject))
+    } else if line.cut_text("It slips past ").1 is some(rest) {
+      other = loops_in(rest[..1], " ")[0]
+      slips.push((subject, other))
+      (numbers, signs) = rest.cut_text(" count ")
+      listed = numbers.words().filter_map(word => word.trim_suffix(",").to_int())
+      expect listed.size == nest.rings[subject].crossing_count(nest.rings[other])
+      for i, number in listed {
+        crossing = nest.crossings[number - 1]
+        expect crossing.joins(subject, other)
+        expect signs?.words().get(i)?.to_int() == crossing.sign()
+      }
+    }
+  }
+
+  for strand in everyone {
+    for other in everyone {
+      do_cross = nest.crossings.any(crossing => crossing.joins(strand, other))
+      is_due = chains[strand] is none and do_cross and not nest.holds(strand, other)
+      expect slips.count(slip => slip == (strand, other)) == Int(is_due)
+    }
+  }
+}

@@ -27,6 +27,7 @@ test "the first turn is one crossing, the rest are two, and every bird gets as m
   var seats = List<Seat>(), moves_left = List<Int>()
   while sample.seat_to_move() is some(seat) {
     moves_left.push(sample.moves_left_in_turn())
+    expect sample.view(seat).moves_left == moves_left.last() and sample.view(seat).birds == birds
     sample.play(seat, sample.move_at(seats.size))
     seats.push(seat)
   }

@@ -1,5 +1,5 @@
 import random
-import ./samples { decided, plus_sign, row_of_four }
+import ./samples { any_tangle, decided, plus_sign, row_of_four, tangle_of }
 import ./scatter { BirdCount }
 
 test "a picture shows numbers, strands on top, and the player's own loops" {
@@ -28,6 +28,17 @@ test "a loop that isn't shown leaves no gap or number" {
       #                   #
       O===================O
     """
+}
+
+test "the loops that are shown look as they would if the rest had never been laid" (
+  seed: Int,
+  hidden_from: u8,
+) {
+  nest = any_tangle(seed)
+  count = min(1 + Int(hidden_from) % 11, nest.rings.size)
+  tops = nest.crossings.filter(at => max(at.across, at.down) < count).filter_map(at => at.top)
+  fewer = decided(tangle_of(nest.rings[..count]), tops)
+  expect draw(nest, [], strand => strand < count) == draw(fewer, [], _ => true)
 }
 
 test "the table says what each crossing counts, and what would make a pair hold" {

@@ -32,6 +32,23 @@ test "a move is announced with what it did, and a refusal says what's wrong" {
   expect reply.contains("\nYour turn, with 1 crossing to decide.")
 }
 
+test "the player whose turn begins is shown the board, and the others are told who it is" {
+  var sample = sample_round(1, 1)
+  for turn in 1..=3 {
+    next = names[turn % 3]
+    told = sample.take_step(:stall).last_items(3).map(notice => copy notice)
+    expect told.map(notice => notice.to) == names
+    for notice in told {
+      if notice.to == next {
+        expect notice.text.contains("Your secret loops")
+          and notice.text.contains("Your turn, with 2")
+      } else {
+        expect notice.text == "It's {next}'s turn."
+      }
+    }
+  }
+}
+
 test "a scoreboard shows who owned what, and who won" {
   var sample = sample_round(1, 1)
   (ann, bob) = (sample.game.view(0).hand, sample.game.view(1).hand)
@@ -265,5 +282,20 @@ test "the last picture, the verdicts and the scores all follow from the holds th
   for seat, bird in played.birds {
     is_winner = totals[seat] > 0 and totals.max() == totals[seat]
     expect lines[count].words().has(bird.name) == is_winner
+  }
+}
+
+test "a player is shown both of their own loops, in words and in the picture" (
+  seed: Int,
+  count: BirdCount,
+) {
+  (played, heard) = play_out(count, seed)
+  hand = played.game.hand(played.seat_of("b0"))
+  (inner, outer) = ("[{letter(hand.inner)}]", "[{letter(hand.outer)}]")
+  boards = heard.filter(text => text.contains("Your secret loops"))
+  expect not boards.is_empty()
+  for board in boards {
+    expect board.contains("Your secret loops are {inner} and {outer}.")
+    expect board.count(inner) == 5 and board.count(outer) == 5 and board.count("[") == 10
   }
 }
