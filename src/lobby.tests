@@ -23,7 +23,7 @@ test "an outbox that isn't read stops growing, and ends its connection" {
   for _ in 0..100 { state.tell(edit tx, "ann", "x".repeat(1000)) }
   outbox = state.take_outbox("ann")
   expect outbox.is_last and outbox.text.ends_with("x\nYou fell too far behind. Goodbye.\n")
-  expect outbox.text.size <= 64 << 10
+  expect 63 << 10 < outbox.text.size <= 64 << 10
 }
 
 type Who = ann | bob | cy | dee | eve
@@ -112,14 +112,19 @@ test "whoever leaves or stalls, the clock finishes each game that has two player
   }
 }
 
-// Starts a game in room 1 between this many players, who are named p0, p1 and so on.
-fn lobby_in_play(player_count: Int) -> Lobby {
+// Puts this many players in room 1. They're named p0, p1 and so on.
+fn lobby_of(player_count: Int) -> Lobby {
   var state = Lobby {}, tx = Tx.for_test()
   for i in 0..player_count {
     expect state.arrive(edit tx, "p{i}")
     _ = state.type_line("p{i}", if i == 0 { "new" } else { "join 1" })
   }
 
+  state
+}
+
+fn lobby_in_play(player_count: Int) -> Lobby {
+  var state = lobby_of(player_count)
   _ = state.type_line("p0", "start")
   state
 }
@@ -141,4 +146,23 @@ test "a player who leaves on the last turn ends the game, and the room can play 
   _ = state.type_line(leaver, "leave")
   expect state.take_outbox(stayer).text.ends_with("Type start to play again.\n")
   expect state.type_line(stayer, "start").contains("The grass is scattered.")
+}
+
+test "start seats all of a room's players, and no fewer" {
+  player_count = each(1, 2, 3, 4)
+  var state = lobby_of(player_count)
+  for birds in 2..player_count {
+    expect state.type_line("p0", "start {birds}") fails Rejected {
+      message: "There are {player_count} players here.",
+    }
+  }
+
+  order = state.type_line("p0", "start").cut_text("Order of turns: ").1?.cut('.').0 else ""
+  seated = order.split_text(", ").map(name => "{name}").sorted()
+  expect seated == if player_count == 1 { ["p0", "robo-1"] } else { state.rooms.at(1).members }
+}
+
+test "a room that's full or playing isn't listed" {
+  var state = each(lobby_of(4), lobby_in_play(2))
+  expect state.type_line("p0", "list") == "No room has a free seat. Type new to open one.\n"
 }

@@ -22,12 +22,13 @@ test "a name is asked for until it's plain and free" with scenarios {
   with_server(() => {
     arrive("ann")
     expect receive("b") == "Over, Under, Hold\nWhat's your name, weaverbird?\n"
-    for bad in ["", "two words", "\u{1b}[2J", "é", "a".repeat(17)] {
+    for bad in ["", "two words", "robo-1", "\u{1b}[2J", "é", "a".repeat(17)] {
       expect send("b", "{bad}\n") == "A name is 1 to 16 letters or digits. What's yours?\n"
     }
 
     expect send("b", "ANN\n") == "That name is taken. What's another?\n"
     expect send("b", " Bob \r\n").starts_with("Hello, bob.")
+    arrive("a".repeat(16))
   })
 }
 
@@ -57,6 +58,28 @@ test "a player may be silent for half an hour" with scenarios {
     expect receive("ann") == ""
     wait(1m)
     expect receive("ann") == "You've been silent for too long. Goodbye.\n"
+  })
+}
+
+test "a connection that gives no name ends after a minute" with scenarios {
+  with_server(() => {
+    _ = receive("shy")
+    wait(55s)
+    expect receive("shy") == ""
+    wait(5s)
+    expect receive("shy") == "You've been silent for too long. Goodbye.\n"
+  })
+}
+
+test "a line may have 256 bytes, and a longer one in place of a name ends the connection"
+    with scenarios {
+  with_server(() => {
+    arrive("ann")
+    expect send("ann", "help".pad_end(256) + "\n").starts_with("Commands:")
+    expect send("ann", "help".pad_end(257) + "\n") == "That line is too long.\n"
+
+    reply = write_bytes("b", "x".repeat(257) + "\n", 1s)
+    expect reply.bytes().ends_with("That line is too long. Goodbye.\n") and reply.is_closed()
   })
 }
 
