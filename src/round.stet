@@ -270,6 +270,8 @@ pub fn Round.finish_turn(edit self, edit notices: List<Notice>) {
 
 // A computer bird takes over a player's seat and loops.
 pub fn Round.replace_player(edit self, edit notices: List<Notice>, name: Str) {
+  claim any seat, bird in old @birds { bird.name == name and not @birds[seat].is_player }
+
   // Nobody else loses a seat, or has a move made for them.
   claim every seat, bird in old @birds { bird.name == name or @birds[seat] == bird }
   claim before Round.computer_move(now) { not waits_for_player(now) }
