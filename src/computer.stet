@@ -27,7 +27,6 @@ pub fn choose_move(view: View, edit rng: random.Rng) -> Move {
 
   View { nest, hand, birds, moves_left } = view
   var pairs = nest.pairs().map(((a, b)) => imagine(nest, a, b, edit rng))
-  prove every pair in pairs { is_true_to(nest, pair) }
   rng.shuffle(edit pairs)
   prove every pair in pairs { is_true_to(nest, pair) }
   weights = loop_weights(nest, hand, birds)

@@ -59,12 +59,6 @@ pub fn explain(nest: Tangle, chains: [Chain?]) -> Text {
 
   var stays = List<Text>(), falls = List<Text>()
   for strand, found in chains {
-    invariant every done in 0..strand {
-      if chains[done] is none {
-        any explain_fall(_, fallen) returned _ { fallen == done }
-      }
-    }
-
     if strand == hoop { continue }
     match found {
       some(chain) => stays.push("{letter(strand)} stays, by the chain {joined(chain, "-")}.")

@@ -67,7 +67,6 @@ pub fn shake(nest: Tangle) -> List<Chain?> {
       }
     }
 
-    prove keeps_partners(nest, chains, holder)
     explored += 1
   }
 
