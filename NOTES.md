@@ -22,6 +22,8 @@ SPEC.md is a short brief, so these were decided here. The owner may want them ot
 5. Nobody is told which loops are mine until the nest is shaken.
 6. Every fall is explained, and the explanation is true.
 7. A player who leaves, stalls or stops reading can't keep the others from finishing.
+8. The computer knows no more than a player in its seat would.
+9. Nobody can predict the deal, or work it out from the nest or the order of turns.
 
 ## Other rules
 - Loops are rectangles, so none crosses itself, and two of them cross 0, 2 or 4 times. Every nest has
@@ -30,6 +32,7 @@ SPEC.md is a short brief, so these were decided here. The owner may want them ot
   equally many. Half of the loops cross the hoop, and each of the rest crosses one of those.
 - One loop of each half belongs to nobody. Such loops hold and fall like any other.
 - The order of turns is random. Nobody can pass, and every crossing is decided before the shake.
+- When the computer moves for a player who's out of time, it plays for that player's loops.
 - If every bird's loops fall, nobody wins.
 - A name is 1 to 16 ASCII letters or digits, and is taken only while its player is connected. Names
   and commands ignore case.

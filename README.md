@@ -43,27 +43,66 @@ Here is a very small nest. O is the hoop, B is yours, and a number marks an unde
 Games are kept in memory only. There are no passwords and no encryption.
 
 ## What's proved
-- The shake keeps a loop exactly when a chain of holding pairs joins it to the hoop, and the chain
-  that it gives is a true one (src/shake.stet).
+The proofs are about calls that return. It isn't proved that the server never panics.
+
+**What holds** (src/tangle.stet, src/geometry.stet)
+- A nest has one crossing wherever two loops pass across each other, and no others. Each crossing's
+  sign follows from the directions of its two strands.
+- Once their crossings are decided, two loops hold exactly when their linking number isn't zero. The
+  claim defines that number separately from the code, as the sum of the signs where one loop passes
+  over the other.
+
+**The shake** (src/shake.stet, src/explain.stet)
+- A loop stays exactly when a chain of holding pairs joins it to the hoop, and the chain that it's
+  given is a true one and a shortest one. The shake isn't given the owners at all.
 - A loop that lies on top at all its crossings falls, however the loops were laid.
-- A decided crossing never changes. A move is accepted exactly when it comes from the seat whose turn
-  it is, and names an undecided crossing and one of its two loops. It changes no other crossing, and
-  a refused move changes nothing (src/game.stet).
-- Who owns a loop doesn't affect which moves are allowed or what they do to the crossings. The shake
-  isn't given the owners at all.
-- The view from which a bird's board is drawn, and from which a computer bird plays, doesn't depend
-  on the other birds' loops.
-- The cause that's picked for a fall is true: the loop is on top everywhere, is on top nowhere, holds
-  nothing, or holds just the loops that are named (src/explain.stet).
+- An explanation is made for each loop that fell, and for no other. The cause that's picked is true:
+  the loop is on top everywhere, is on top nowhere, holds nothing, or holds just the loops that are
+  listed, which fall too. Where a pair is said to slip, its signs add up to zero. Putting that into
+  words is only tested.
+- Given the scores, the winners are the birds with the highest, unless it's zero. Adding up the
+  scores is only tested.
+
+**Moves and turns** (src/game.stet, src/round.stet, src/room.stet)
+- Within a game, a decided crossing never changes, whoever moves, stalls or leaves.
+- A move is accepted exactly when it comes from the seat whose turn it is, and names an undecided
+  crossing and one of its two loops. It changes no other crossing, and a refused move changes
+  nothing. Who owns a loop affects neither the answer nor what the move does.
+- A player's `over` or `under` is accepted only if the seat whose turn it is has their name, and it
+  puts the loop where they asked. Reading the line, and telling which connection has which name, are
+  only tested.
+- The first turn is one crossing. Then the seats go round in order, with two crossings each, or one
+  if that's all that's left.
+- A move that the computer picks is legal. A room never keeps a game that's over, or one that has
+  stopped at a computer bird's turn. A leaver's seat goes to the computer, and finishing an overdue
+  turn decides at least one crossing. Noticing that a player has gone or is overdue is only tested.
+
+**Secrets** (src/secrecy.stet, src/game.stet, src/main.stet)
+- The board that a seat is shown doesn't depend on the other birds' loops, whoever's turn it is, and
+  it's addressed only to that seat's player. Delivering it is only tested.
+- The computer's move doesn't depend on the loops of the birds that it's playing against. It does
+  depend on the loops of the seat that it's playing for, so like any move, it may hint at them.
+- No other code takes a seat's view, and none asks for a hand until every crossing is decided. Whose
+  turn it is, and why a move is refused, don't depend on the hands. A new method of `Game` that gave
+  out a hand would be outside these proofs, and so would the time that a reply takes.
+- The deal is seeded by a number that's drawn from the system's random source, out of at least 2^62.
+  That nothing public shares that seed, and that every deal can come up, are only tested.
 
 ## What's only tested
-- That the signed count is the true linking number. It's compared with Gauss's integral over the same
-  loops in space.
-- That a chain is a shortest one, the scores, and the order of turns.
-- That nothing a player is sent before the scores depends on the others' loops, when the same moves
-  are made.
-- The pictures and the wording, that every fall gets its explanation, and that the loops which a
-  fallen loop holds fall too.
-- That scattering finds a fair nest, and that no seat has a large advantage among computer birds.
-- Names, rooms, which player has which seat, the turn clock, and players who act at once, leave or
+- That the linking number agrees with Gauss's integral over the same loops in space.
+- That nothing the others are told before the scores depends on a bird's loops, as long as the same
+  moves are made. Generated games try this from every seat, with looks, refusals, leavers, overdue
+  turns and computer birds.
+- That the picture after the shake, the verdicts, the scores and the winners all follow from the holds
+  that were announced during the game.
+- The other pictures, the table's forecasts and the wording. The chains, partners and slips in an
+  explanation are read back from its text and compared with the nest.
+- That scattering finds a fair nest, that the nest and the order of turns vary, that each bird is
+  dealt loops of its own, and that no seat has a large advantage among computer birds.
+- Names, rooms, the turn clock, the limits on lines and silence, and players who act at once, leave or
   stop reading. test/run.stet plays a hundred four-bird games at once on the built server.
+
+## What's checked as it runs
+A few assumptions are checked where they're used, such as that a room's member has a seat, and that
+the computer finds a crossing to decide. If one failed, that change to the lobby would be dropped, and
+the connection that asked for it would end.
