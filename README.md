@@ -75,7 +75,8 @@ The proofs are about calls that return. It isn't proved that the server never pa
   if that's all that's left.
 - A move that the computer picks is legal. A room never keeps a game that's over, or one that has
   stopped at a computer bird's turn. A leaver's seat goes to the computer, and finishing an overdue
-  turn decides at least one crossing. Noticing that a player has gone or is overdue is only tested.
+  turn decides at least one crossing. That the server does either when a player goes, or when time
+  is up, is only tested.
 
 **Secrets** (src/secrecy.stet, src/game.stet, src/main.stet)
 - The board that a seat is shown doesn't depend on the other birds' loops, whoever's turn it is, and
@@ -93,16 +94,16 @@ The proofs are about calls that return. It isn't proved that the server never pa
 - That nothing the others are told before the scores depends on a bird's loops, as long as the same
   moves are made. Generated games try this from every seat, with looks, refusals, leavers, overdue
   turns and computer birds.
-- That the picture after the shake, the verdicts, the scores and the winners all follow from the holds
-  that were announced during the game.
+- That the picture after the shake, the verdicts, the scores and the winners all follow from the
+  holds that were announced during the game.
 - The other pictures, the table's forecasts and the wording. The chains, partners and slips in an
   explanation are read back from its text and compared with the nest.
 - That scattering finds a fair nest, that the nest and the order of turns vary, that each bird is
   dealt loops of its own, and that no seat has a large advantage among computer birds.
-- Names, rooms, the turn clock, the limits on lines and silence, and players who act at once, leave or
-  stop reading. test/run.stet plays a hundred four-bird games at once on the built server.
+- Names, rooms, the turn clock, the limits on lines and silence, and players who act at once, leave
+  or stop reading. test/run.stet plays a hundred four-bird games at once on the built server.
 
 ## What's checked as it runs
 A few assumptions are checked where they're used, such as that a room's member has a seat, and that
-the computer finds a crossing to decide. If one failed, that change to the lobby would be dropped, and
-the connection that asked for it would end.
+the computer finds a crossing to decide. If one failed, that change to the lobby would be dropped.
+The connection that asked for it would end, or the turn clock would log it and try again.
