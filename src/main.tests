@@ -333,3 +333,16 @@ test "a lone player has no turn clock" with scenarios {
     expect receive("ann") == ""
   })
 }
+
+test "a player who waited long for a friend isn't cut off before their first turn" with scenarios {
+  with_server(() => {
+    arrive("ann")
+    _ = send("ann", "new\n")
+    wait(29m + 30s)
+    arrive("bob")
+    _ = send("bob", "join 1\nstart\n")
+    wait(1m)
+    expect not receive("ann").contains("silent for too long")
+    expect send("ann", "look\n").contains("Your secret loops")
+  })
+}
