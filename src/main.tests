@@ -346,3 +346,44 @@ test "a player who waited long for a friend isn't cut off before their first tur
     expect send("ann", "look\n").contains("Your secret loops")
   })
 }
+
+type Minutes = Int where 0 <= it < 30
+type Friend = plays | stalls | leaves(after: Minutes)
+
+// Ann types nothing but her moves, and looks at her screen once a minute.
+test "a player who moves when asked sees the game out, whatever the wait and whatever others do" (
+  before_friends: Minutes,
+  before_start: Minutes,
+  friends: (Friend, Friend?, Friend?),
+) with scenarios {
+  with_server(() => {
+    arrive("ann")
+    _ = send("ann", "new\n")
+    wait(1m * before_friends)
+    habits = [some(friends.0), friends.1, friends.2].filter_map(habit => habit)
+    for i in 0..habits.size {
+      arrive("f{i}")
+      _ = send("f{i}", "join 1\n")
+    }
+
+    wait(1m * before_start)
+    _ = send("f0", "start\n")
+    var heard = ""
+    for minute in 0..70 {
+      wait(1m)
+      news = receive("ann")
+      heard += if news.contains("Your turn") { news + take_turns("ann") } else { news }
+      if heard.contains("The wind shakes the nest") { break }
+      for i, habit in habits {
+        match habit {
+          :plays => _ = take_turns("f{i}")
+          :leaves(after) if after == minute => close("f{i}")
+          else => {}
+        }
+      }
+    }
+
+    expect not heard.contains("Goodbye") and not heard.contains("ann is out of time")
+    expect heard.contains("\nann owned ")
+  })
+}
