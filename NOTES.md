@@ -40,5 +40,7 @@ SPEC.md is a short brief, so these were decided here. The owner may want them ot
   stays together afterward, and closes when its last member leaves.
 - `list` shows the 20 newest rooms that have a free seat.
 - A line over 256 bytes is ignored with a message. In place of a name, it ends the connection.
-- A connection ends after a minute of silence before its name, or 30 minutes after. It also ends if
-  its player reads nothing for a minute while output is waiting, or falls 64 KB behind.
+- A connection ends after a minute of silence before its name. After that, it ends once 30 minutes
+  pass in which its player types no line and is told nothing, which can't happen in a game with
+  another player. It also ends if its player reads nothing for a minute while output is waiting, or
+  falls 64 KB behind.

@@ -387,3 +387,19 @@ test "a player who moves when asked sees the game out, whatever the wait and wha
     expect heard.contains("\nann owned ")
   })
 }
+
+test "half an hour after the last news, a silent player is disconnected" with scenarios {
+  with_server(() => {
+    for name in ["ann", "bob"] { arrive(name) }
+    _ = send("ann", "new\n")
+    wait(20m)
+    _ = send("bob", "join 1\n")
+    _ = send("ann", each("", "sta"))
+    wait(29m)
+    _ = send("bob", "\n")
+    expect receive("ann") == ""
+    wait(1m)
+    expect receive("ann") == "You've been silent for too long. Goodbye.\n"
+    expect receive("bob") == "ann has left.\n"
+  })
+}

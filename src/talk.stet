@@ -9,7 +9,10 @@ import ./lobby { Shared }
 
 const max_line_size = 256
 const max_name_size = 16
-const named_idle_timeout = 30m  // A player may wait a good while for friends, or for a turn.
+
+// How long a player may go without typing anything or being told anything. Their own silence isn't
+// enough, since they may be waiting for friends, and then for their turn.
+const max_quiet = 30m
 
 pub const options: listener.Options = listener.Options {
   shutdown_timeout: 4s,
@@ -28,14 +31,14 @@ fn depart(name: Str) {
 pub fn handle_connection(edit connection: listener.Connection) {
   presence = ask_name(edit connection)
   name = presence.name
-  connection.idle_timeout = named_idle_timeout
+  connection.idle_timeout = forever  // It counts only input, so `max_quiet` takes its place.
   loop {
     outbox = shared_state.change(Shared, (state, _) => state.take_outbox(name))
     connection.send(outbox.text)
     if outbox.is_last { return }
 
     connection.mark_idle()
-    line = wait_for_line(edit connection, name) else continue
+    line = tasks.limit_waits(max_quiet, () => wait_for_line(edit connection, name)) else continue
     if not line.is_blank() { run_line(name, line) }
   }
 }
