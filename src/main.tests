@@ -403,3 +403,14 @@ test "half an hour after the last news, a silent player is disconnected" with sc
     expect receive("bob") == "ann has left.\n"
   })
 }
+
+test "a stranger who keeps coming and going can't get a room's host disconnected" with scenarios {
+  with_server(() => {
+    stranger = "x".repeat(16)
+    for name in ["ann", stranger] { arrive(name) }
+    _ = send("ann", "new\n")
+    for _ in 0..30 { _ = send(stranger, "join 1\nleave\n".repeat(100)) }
+    expect not receive("ann").contains("Goodbye")
+    expect send("ann", "list\n") == "Room 1: ann\n"
+  })
+}
