@@ -166,3 +166,19 @@ test "a room that's full or playing isn't listed" {
   var state = each(lobby_of(4), lobby_in_play(2))
   expect state.type_line("p0", "list") == "No room has a free seat. Type new to open one.\n"
 }
+
+// Bob repeats any three steps for as long as that gives ann more news. No time passes meanwhile, so
+// she reads none of it, and no turn is overdue.
+test "however fast someone acts, they can't make another player fall too far behind" {
+  actions: List<Action> = [:open, :join(0), :start(0), :leave, :look, :play_on, :reconnect]
+  steps = [each(actions), each(actions), each(actions)]
+  var state = Lobby {}, tx = Tx.for_test()
+  for name in ["ann", "bob"] { expect state.arrive(edit tx, name) }
+  _ = state.type_line("ann", "new")
+  loop {
+    told = state.players.at("ann").outbox.text.size
+    for action in steps { state.act("bob", action) }
+    expect not state.players.at("ann").outbox.is_last
+    if state.players.at("ann").outbox.text.size == told { return }
+  }
+}
