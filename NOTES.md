@@ -38,6 +38,7 @@ SPEC.md is a short brief, so these were decided here. The owner may want them ot
   and commands ignore case.
 - A room holds four players, and any of them may start a game. Nobody can join during one. The room
   stays together afterward, and closes when its last member leaves.
+- A room lets players in 30 times in any minute, and asks any more to try again later.
 - `list` shows the 20 newest rooms that have a free seat.
 - A line over 256 bytes is ignored with a message. In place of a name, it ends the connection.
 - A connection ends after a minute of silence before its name. After that, it ends once 30 minutes

@@ -414,3 +414,22 @@ test "a stranger who keeps coming and going can't get a room's host disconnected
     expect send("ann", "list\n") == "Room 1: ann\n"
   })
 }
+
+test "a room lets players in 30 times a minute, and a refusal doesn't prolong the wait"
+    with scenarios {
+  with_server(() => {
+    for name in ["ann", "bob", "cy"] { arrive(name) }
+    _ = send("ann", "new\n")
+    wait(1m)
+    expect send("bob", "join 1\nleave\n".repeat(30)).count("You're in room 1") == 30
+    wait(55s)
+    expect send("bob", "join 1\n".repeat(30))
+      == "That room has had too many visitors. Try again in a minute.\n".repeat(30)
+
+    // Other rooms are open meanwhile.
+    _ = send("cy", "new\n")
+    expect send("bob", "join 2\nleave\n").starts_with("You're in room 2")
+    wait(5s)
+    expect send("bob", "join 1\n") == "You're in room 1: ann, bob.\n"
+  })
+}

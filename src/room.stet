@@ -1,11 +1,19 @@
 // A room of players, who play one game after another. Its methods use no socket. They add what each
 // player is told to `notices`.
+import rate_limit
 import ./command { Choice, Rejected }
 import ./round { Notice, Round, waits_for_player }
 import ./scatter { BirdCount, max_birds }
 
+// Each visit is announced, so without a limit, a stranger could fill the members' outboxes.
+const join_limit = rate_limit.WindowLimit { n: 30, per: 1m }
+
 // While there's a round, every member has a seat in it.
-pub type Room { pub readonly members: List<Text> = [], round: Round? = none }
+pub type Room {
+  pub readonly members: List<Text> = [],
+  round: Round? = none,
+  joins: rate_limit.Window = rate_limit.Window.new(),
+}
   // A room never keeps a game that's over, or one that has stopped at a computer bird's turn.
   claim if @round is some(current) { waits_for_player(current) }
 
@@ -23,6 +31,10 @@ pub fn Room.join(edit self, edit notices: List<Notice>, name: Str) fails Rejecte
   }
 
   if not @has_free_seat() { fail Rejected { message: "That room is full." } }
+  if @joins.try_take(join_limit, Clock.monotonic()) is :wait(_) {
+    fail Rejected { message: "That room has had too many visitors. Try again in a minute." }
+  }
+
   @tell_all(edit notices, "{name} has joined.")
   @members.push(name)
 }
