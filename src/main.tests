@@ -433,3 +433,13 @@ test "a room lets players in 30 times a minute, and a refusal doesn't prolong th
     expect send("bob", "join 1\n") == "You're in room 1: ann, bob.\n"
   })
 }
+
+test "a player hears that it's their turn while an overlong line is unfinished" with scenarios {
+  with_server(() => {
+    (first, second) = start_pair()
+    _ = send(second, "x".repeat(300))
+    _ = take_turns(first)
+    expect receive(second).contains("Your turn")
+    expect send(second, "\n") == "That line is too long.\n"
+  })
+}
