@@ -29,6 +29,10 @@ fn depart(name: Str) {
 }
 
 pub fn handle_connection(edit connection: listener.Connection) {
+  // A player with a name may be told something at any time, so no read of theirs can be one that
+  // keeps waiting when there's output to send.
+  claim never uses Net except [ask_name, listener.Connection.read_line_or, listener.Connection.send]
+
   presence = ask_name(edit connection)
   name = presence.name
   connection.idle_timeout = forever  // It counts only input, so `max_quiet` takes its place.
