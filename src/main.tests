@@ -443,3 +443,45 @@ test "a player hears that it's their turn while an overlong line is unfinished" 
     expect send(second, "\n") == "That line is too long.\n"
   })
 }
+
+type Padding = Int where 0 <= it <= 600
+
+// Each line is spaces and then `list`, so the end of an overlong one would pass for a command.
+test "however lines are split, each gets one answer, and news arrives in between" (
+  pieces: [(Padding, Bool); 6],
+) with scenarios {
+  with_server(() => {
+    for name in ["ann", "bob"] { arrive(name) }
+    _ = send("ann", "new\n")
+    var line_size = 0
+    for (padding, ends_line) in pieces {
+      line_size += padding
+      expect send("ann", " ".repeat(padding)) == ""
+      _ = send("bob", "join 1\nleave\n")
+      expect receive("ann") == "bob has joined.\nbob has left.\n"
+      if ends_line {
+        answer = if line_size + "list".size > 256 {
+          "That line is too long.\n"
+        } else {
+          "Room 1: ann\n"
+        }
+
+        expect send("ann", "list\n") == answer
+        line_size = 0
+      }
+    }
+  })
+}
+
+// The listener gives a line that has begun most of the shutdown's 4 s to arrive.
+test "a shutdown says goodbye to a player who's partway through a line" with scenarios {
+  with_server(() => {
+    arrive("ann")
+    _ = send("ann", "x".repeat(each(10, 300)))
+    since = checkpoint()
+    send_sigterm()
+    expect since.exit_codes() == [0]
+    expect checkpoint().at - since.at < 4000
+    expect receive("ann") == "The server is shutting down. Goodbye.\n"
+  })
+}

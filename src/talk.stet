@@ -36,29 +36,42 @@ pub fn handle_connection(edit connection: listener.Connection) {
   presence = ask_name(edit connection)
   name = presence.name
   connection.idle_timeout = forever  // It counts only input, so `max_quiet` takes its place.
+
+  // Whether the start of the current line was dropped.
+  var is_overlong = false
   loop {
     outbox = shared_state.change(Shared, (state, _) => state.take_outbox(name))
     connection.send(outbox.text)
     if outbox.is_last { return }
 
     connection.mark_idle()
-    line = tasks.limit_waits(max_quiet, () => wait_for_line(edit connection, name)) else continue
-    if not line.is_blank() { run_line(name, line) }
+    received = wait_for_line(edit connection, name) catch :too_long {
+      // A stray paste shouldn't cost a player the game.
+      connection.skip(connection.buffered().find_or_end('\n'))
+      is_overlong = true
+      continue
+    }
+
+    line = received else continue
+    if is_overlong {
+      tell(name, "That line is too long.")
+      is_overlong = false
+    } else if not line.is_blank() {
+      run_line(name, line)
+    }
   }
 }
 
 // Returns none if there's output to send first.
 fn wait_for_line(edit connection: listener.Connection, name: Str) -> Text? {
-  line = connection.read_line_or(
-    max_line_size,
-    lobby.output_added.derive_from_text(name),
-    () => shared_state.read(Shared, state => state.has_output(name)),
-  ) catch :too_long {
-    // A stray paste shouldn't cost a player the game.
-    connection.skip_line()
-    tell(name, "That line is too long.")
-    none
-  }
+  line = tasks.limit_waits(
+    max_quiet,
+    () => connection.read_line_or(
+      max_line_size,
+      lobby.output_added.derive_from_text(name),
+      () => shared_state.read(Shared, state => state.has_output(name)),
+    ),
+  )
 
   (try line).utf8_lossy()
 }
