@@ -12,6 +12,15 @@ SPEC.md is a short brief, so these were decided here. The owner may want them ot
 - **What if a player leaves or stalls?** The computer takes over a leaver's seat and loops for the
   rest of the game, and there's no way to come back to it. While another player is in the room, a
   turn may take three minutes, and then the computer finishes that one turn.
+- **Should the computer play to win for someone who's out of time?** It does, and that can give
+  their loops away. When it settles a pair with the hoop, it mostly lets its own loop slip, to hang
+  lower, and makes the others hold. In two-bird games, guessing by the first such move was right
+  about seven times in eight, against one in two by chance. Playing at random would keep the secret,
+  but make a missed turn cost more.
+- **Should a room be private?** None is. A stranger can fill its seats, use up its 30 joins a
+  minute, or join, `start` and leave, which locks friends out until that game ends. The host can
+  only leave and open another room. An invitation code, or letting only the host start, would stop
+  some of that.
 
 ## Rules that must always hold
 1. A loop stays exactly when a chain of holding pairs joins it to the hoop. Two loops hold when
@@ -32,7 +41,6 @@ SPEC.md is a short brief, so these were decided here. The owner may want them ot
   equally many. Half of the loops cross the hoop, and each of the rest crosses one of those.
 - One loop of each half belongs to nobody. Such loops hold and fall like any other.
 - The order of turns is random. Nobody can pass, and every crossing is decided before the shake.
-- When the computer moves for a player who's out of time, it plays for that player's loops.
 - If every bird's loops fall, nobody wins.
 - A name is 1 to 16 ASCII letters or digits, and is taken only while its player is connected. Names
   and commands ignore case.

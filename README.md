@@ -76,13 +76,14 @@ The proofs are about calls that return. It isn't proved that the server never pa
 - A move that the computer picks is legal. A room never keeps a game that's over, or one that has
   stopped at a computer bird's turn. A leaver's seat goes to the computer, and finishing an overdue
   turn decides at least one crossing. That the server does either when a player goes, or when time
-  is up, is only tested.
+  is up, is only tested. So is that the computer then hands the game back, and that a room doesn't
+  drop an unfinished game.
 
 **Secrets** (src/secrecy.stet, src/game.stet, src/main.stet)
 - The board that a seat is shown doesn't depend on the other birds' loops, whoever's turn it is, and
   it's addressed only to that seat's player. Delivering it is only tested.
 - The computer's move doesn't depend on the loops of the birds that it's playing against. It does
-  depend on the loops of the seat that it's playing for, so like any move, it may hint at them.
+  depend on the loops of the seat that it's playing for, and often gives one of them away.
 - No other code takes a seat's view, and none asks for a hand until every crossing is decided. Whose
   turn it is, and why a move is refused, don't depend on the hands. A new method of `Game` that gave
   out a hand would be outside these proofs, and so would the time that a reply takes.
@@ -102,8 +103,11 @@ The proofs are about calls that return. It isn't proved that the server never pa
   dealt loops of its own, and that no seat has a large advantage among computer birds.
 - Names, rooms, the turn clock, the limits on lines and silence, and players who act at once, leave
   or stop reading. test/run.stet plays a hundred four-bird games at once on the built server.
+- That a player who moves when asked sees the game out, however long they waited for it, and that
+  someone who comes and goes can't get another player disconnected.
 
 ## What's checked as it runs
 A few assumptions are checked where they're used, such as that a room's member has a seat, and that
 the computer finds a crossing to decide. If one failed, that change to the lobby would be dropped.
-The connection that asked for it would end, or the turn clock would log it and try again.
+The connection that asked for it would end, or the turn clock would log it and try again. If the
+change was a player's departure, their name and their place in the room would stay taken.
