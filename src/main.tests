@@ -485,3 +485,24 @@ test "a shutdown says goodbye to a player who's partway through a line" with sce
     expect receive("ann") == "The server is shutting down. Goodbye.\n"
   })
 }
+
+// Opens a private room, which has to get this number, and returns its code.
+fn open_private(name: Str, number: Int) -> Text {
+  reply = send(name, "new private\n")
+  code = reply.trim_end().last_bytes(10)
+  expect reply == "You're in private room {number}. Friends can type: join {number} {code}\n"
+  code
+}
+
+test "a stranger can't keep a friend out of a private room" with scenarios {
+  with_server(() => {
+    strangers = ["eve", "fay", "gus"]
+    for name in ["ann", "bob"] { arrive(name) }
+    for name in strangers { arrive(name) }
+    code = open_private("ann", 1)
+    attack = each("join 1\nstart\nleave\n", "join 1\nleave\n".repeat(30), "join 1\n")
+    for name in strangers { _ = send(name, attack) }
+    expect send("bob", "join 1 {code}\n") == "You're in room 1: ann, bob.\n"
+    expect receive("ann") == "bob has joined.\n"
+  })
+}
