@@ -56,10 +56,14 @@ fn Lobby.act(edit self, name: Str, action: Action) {
   }
 }
 
-fn Lobby.try_line(edit self, name: Str, line: Str) {
+fn Lobby.try_line(edit self, name: Str, line: Str) { _ = @answer(name, line) }
+
+// Returns what the player is told, even if that's a rejection.
+fn Lobby.answer(edit self, name: Str, line: Str) -> Text {
   var draft = copy self
-  _ = draft.type_line(name, line) catch _ { return }
+  reply = draft.type_line(name, line) catch e { return "{e.message}\n" }
   self = draft
+  reply
 }
 
 test "whatever players do, each is in just the room that lists them" (steps: List<(Who, Action)>) {
@@ -180,5 +184,97 @@ test "however fast someone acts, they can't make another player fall too far beh
     for action in steps { state.act("bob", action) }
     expect not state.players.at("ann").outbox.is_last
     if state.players.at("ann").outbox.text.size == told { return }
+  }
+}
+
+type Place = Int where 0 <= it < 10
+type Guess = right | missing | wrong_at(Place) | cut_to(Place) | too_long | of_room(Few)
+type Attempt = open_private | list | join_with(room: Few, Guess) | other(Action)
+
+// `codes` has the code of each private room that has been opened. An open room is offered a
+// made-up one.
+fn guessed(guess: Guess, number: Size, codes: Map<Size, Text>) -> Text {
+  code = codes.get(number) else "0123456789"
+  match guess {
+    :right => code
+    :missing => ""
+    :wrong_at(at) => "{code[..at]}{if code[at] == 'x' { "y" } else { "x" }}{code[at + 1..]}"
+    :cut_to(size) => code[..size]
+    :too_long => "{code}0"
+    :of_room(other) => codes.get(other) else ""
+  }
+}
+
+// Takes a step, and notes any new room's code. Returns the room whose code the player gave, if any.
+fn Lobby.attempt(edit self, name: Str, attempt: Attempt, edit codes: Map<Size, Text>) -> Size? {
+  var line = "", unlocked: Size? = none
+  match attempt {
+    :open_private => line = "new private"
+    :list => line = "list"
+    :join_with(number, guess) => {
+      code = guessed(guess, number, codes)
+      line = "join {number} {code}"
+      if codes.get(number) == code { unlocked = number }
+    }
+    :other(action) => {
+      @act(name, action)
+      return none
+    }
+  }
+
+  // An outsider gets the answer that they would if there were no private rooms.
+  var without = copy self
+  for number in codes.keys() {
+    if number != unlocked and number != @players.at(name).room { without.rooms.remove(number) }
+  }
+
+  reply = @answer(name, line)
+  if reply.starts_with("You're in private room") {
+    codes[@rooms_opened] = reply.trim_end().last_bytes(10)
+  } else {
+    expect reply == without.answer(name, line)
+  }
+
+  unlocked
+}
+
+fn board_of(take state: Lobby, name: Str) -> Text { state.answer(name, "look") }
+
+// Room 1 begins with a free seat, full or playing, and room 2 with just dee.
+test "whatever someone without its code does, a private room and its members don't notice" (
+  friends: Few,
+  is_playing: Bool,
+  steps: List<(Who, Attempt)>,
+) {
+  var state = Lobby {}, tx = Tx.for_test(), codes = Map<Size, Text>()
+  for who in Who.all { expect state.arrive(edit tx, who.name) }
+  for name in ["ann", "dee"] { _ = state.attempt(name, :open_private, edit codes) }
+  expect codes.size == 2
+  for i in 0..friends {
+    expect state.arrive(edit tx, "f{i}")
+    _ = state.attempt("f{i}", :join_with(1, :right), edit codes)
+  }
+
+  if is_playing { state.act("ann", :start(0)) }
+  for (who, attempt) in steps {
+    for name in state.players.keys() { _ = state.take_outbox(name) }
+    was = copy state
+    unlocked = state.attempt(who.name, attempt, edit codes)
+    for number, code in codes {
+      expect not state.players.any((_, it) => it.room != number and it.outbox.text.contains(code))
+
+      // The clock may finish a turn in any room.
+      before = was.rooms.get(number) else continue
+      if number == unlocked or before.members.has(who.name) or attempt is :other(:stall) {
+        continue
+      }
+
+      expect state.rooms.at(number).members == before.members
+      expect state.players.at(who.name).room != number
+      for member in before.members {
+        expect state.players.at(member) == was.players.at(member)
+        expect board_of(state, member) == board_of(was, member)
+      }
+    }
   }
 }
