@@ -17,10 +17,6 @@ SPEC.md is a short brief, so these were decided here. The owner may want them ot
   lower, and makes the others hold. In two-bird games, guessing by the first such move was right
   about seven times in eight, against one in two by chance. Playing at random would keep the secret,
   but make a missed turn cost more.
-- **Should a room be private?** None is. A stranger can fill its seats, use up its 30 joins a
-  minute, or join, `start` and leave, which locks friends out until that game ends. The host can
-  only leave and open another room. An invitation code, or letting only the host start, would stop
-  some of that.
 
 ## Rules that must always hold
 1. A loop stays exactly when a chain of holding pairs joins it to the hoop. Two loops hold when
@@ -33,6 +29,10 @@ SPEC.md is a short brief, so these were decided here. The owner may want them ot
 7. A player who leaves, stalls or stops reading can't keep the others from finishing.
 8. The computer knows no more than a player in its seat would.
 9. Nobody can predict the deal, or work it out from the nest or the order of turns.
+10. Nobody gets into a private room without its code, and the server tells that code to nobody
+    outside the room.
+11. Nothing that someone without the code types can change a private room, or send its members a
+    line.
 
 ## Other rules
 - Loops are rectangles, so none crosses itself, and two of them cross 0, 2 or 4 times. Every nest has
@@ -47,7 +47,12 @@ SPEC.md is a short brief, so these were decided here. The owner may want them ot
 - A room holds four players, and any of them may start a game. Nobody can join during one. The room
   stays together afterward, and closes when its last member leaves.
 - A room lets players in 30 times in any minute, and asks any more to try again later.
-- `list` shows the 20 newest rooms that have a free seat.
+- `list` shows the 20 newest open rooms that have a free seat, and counts the older ones. It leaves
+  out a private room even for that room's members.
+- A private room's code is ten random lowercase letters and digits, and lasts until the room closes.
+  It's shown once, to the player who opened the room. An open room ignores a code.
+- With a wrong code or none, a private room answers as one that doesn't exist, whatever state it's
+  in. Such tries aren't limited, and don't count toward its 30 joins.
 - A line over 256 bytes is ignored with a message. In place of a name, it ends the connection.
 - A connection ends after a minute of silence before its name. After that, it ends once 30 minutes
   pass in which its player types no line and is told nothing, which can't happen in a game with

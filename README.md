@@ -21,6 +21,8 @@ Connect with any line-by-line client, such as `nc 127.0.0.1 7000`, and give a na
 | `under 1 A` | put it underneath |
 | `look` | see the nest again |
 | `new`, `list`, `join 1`, `leave` | open, find, enter and leave a room |
+| `new private` | open a room that isn't listed, and get a code to give your friends |
+| `join 1 CODE` | enter private room 1 |
 | `quit` | disconnect |
 
 Here is a very small nest. O is the hoop, B is yours, and a number marks an undecided crossing.
@@ -40,7 +42,8 @@ Here is a very small nest. O is the hoop, B is yours, and a number marks an unde
     A-B   holds if B tops 4    3: A+       4: A-/B+
     B-C   open                 5: C-/B+    6: C+/B-
 
-Games are kept in memory only. There are no passwords and no encryption.
+Games are kept in memory only. There are no passwords and no encryption, so whoever can read a
+player's connection can read a room's code too.
 
 ## What's proved
 The proofs are about calls that return. It isn't proved that the server never panics.

@@ -9,7 +9,8 @@ pub type Command =
   | rules
   | list
   | new
-  | join(room: Size)
+  | new_private
+  | join(room: Size, code: Text?)
   | leave
   | start(BirdCount?)
   | look
@@ -24,18 +25,20 @@ pub data Rejected { message: Text }
 
 pub const help_text = """
   Commands:
-    rules       explain the game
-    start       start a game with those in your room, or against the computer
-    start 4     the same for 2, 3 or 4 birds, with the computer in empty seats
-    over 7 B    put loop B on top at crossing 7 (or just: 7 B)
-    under 7 B   put loop B underneath at crossing 7
-    look        show the nest again
-    new         open a room for friends to join
-    list        show the rooms that have a free seat
-    join 3      go into room 3
-    leave       leave your room
-    help        show this list
-    quit        disconnect
+    rules        explain the game
+    start        start a game with those in your room, or against the computer
+    start 4      the same for 2, 3 or 4 birds, with the computer in empty seats
+    over 7 B     put loop B on top at crossing 7 (or just: 7 B)
+    under 7 B    put loop B underneath at crossing 7
+    look         show the nest again
+    new          open a room that anyone can join
+    new private  open a room that only those with its code can join
+    list         show the open rooms that have a free seat
+    join 3       go into room 3
+    join 3 CODE  go into private room 3
+    leave        leave your room
+    help         show this list
+    quit         disconnect
   """
 
 pub const rules_text = """
@@ -70,7 +73,9 @@ pub fn parse(line: Str) -> Command fails Rejected {
     ["rules"] => :rules
     ["list"] => :list
     ["new"] => :new
-    ["join", number] => :join(parse_number(number) else fail usage("join 3"))
+    ["new", "private"] => :new_private
+    ["join", number] => :join(parse_number(number) else fail usage("join 3"), none)
+    ["join", number, code] => :join(parse_number(number) else fail usage("join 3"), code)
     ["join", ..] => fail usage("join 3")
     ["leave"] => :leave
     ["start"] => :start(none)
@@ -100,10 +105,14 @@ fn parse_choice(number: Str, strand: Str, is_over: Bool) -> Command? {
 
 fn usage(example: Str) -> Rejected { Rejected { message: "Write it like this: {example}" } }
 
-expect parse("  JOIN 12 ") == :join(12)
+expect parse("  JOIN 12 ") == :join(12, none)
+expect parse("JOIN 12 AB34CD56EF") == :join(12, "ab34cd56ef")
+expect parse("join 12 ab34c d56ef") fails usage("join 3")
+expect parse("join ab34cd56ef") fails usage("join 3")
 expect parse("join") fails usage("join 3")
 expect parse("join -1") fails usage("join 3")
 expect parse("join 99999999999999999999") fails usage("join 3")
+expect parse("New Private") == :new_private
 expect parse("new game") fails Rejected { .. }
 expect parse("start 4") == :start(4)
 expect parse("start 5") fails usage("start 2, start 3 or start 4")

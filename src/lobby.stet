@@ -51,12 +51,20 @@ pub fn Lobby.run(edit self, edit tx: Tx, name: Str, order: Command) fails Reject
     :rules => @tell(edit tx, name, command.rules_text)
     :list => @tell(edit tx, name, @room_list())
     :new => {
-      number = @open_room()
-      @enter_room(edit tx, name, number)
+      number = @open_room(edit tx, name, none)
       @tell(edit tx, name, "You're in room {number}. Friends can type: join {number}")
     }
-    :join(number) => {
-      @enter_room(edit tx, name, number)
+    :new_private => {
+      code = room.fresh_code()
+      number = @open_room(edit tx, name, code)
+      @tell(
+        edit tx,
+        name,
+        "You're in private room {number}. Friends can type: join {number} {code}",
+      )
+    }
+    :join(number, code) => {
+      @enter_room(edit tx, name, number, code)
       @tell(edit tx, name, "You're in room {number}: {@rooms.at(number).members.join(", ")}.")
     }
     :leave => {
@@ -65,7 +73,7 @@ pub fn Lobby.run(edit self, edit tx: Tx, name: Str, order: Command) fails Reject
       @tell(edit tx, name, "You've left room {number}.")
     }
     :start(birds) => {
-      if @players.at(name).room is none { @enter_room(edit tx, name, @open_room()) }
+      if @players.at(name).room is none { _ = @open_room(edit tx, name, none) }
       @change_room(edit tx, @room_of(name), (place, notices) => place.start(edit notices, birds))
     }
     :look =>
@@ -89,7 +97,7 @@ fn Lobby.room_of(self, name: Str) -> Size fails Rejected {
 }
 
 fn Lobby.room_list(self) -> Text {
-  numbers = @rooms.keys_where((_, found) => found.has_free_seat()).sorted()
+  numbers = @rooms.keys_where((_, found) => found.admits(none) and found.has_free_seat()).sorted()
   if numbers.is_empty() { return "No room has a free seat. Type new to open one." }
   var lines = numbers.last_items(max_rooms_listed)
     .map(number => "Room {number}: {@rooms.at(number).members.join(", ")}")
@@ -100,18 +108,24 @@ fn Lobby.room_list(self) -> Text {
   lines.join("\n")
 }
 
-fn Lobby.open_room(edit self) -> Size {
+// Opens a room, which is private if it has a code, and puts the player in it.
+fn Lobby.open_room(edit self, edit tx: Tx, name: Str, code: Text?) -> Size fails Rejected {
   @rooms_opened += 1
-  @rooms.put(@rooms_opened, Room())
+  @rooms.put(@rooms_opened, Room(code))
+  @enter_room(edit tx, name, @rooms_opened, code)
   @rooms_opened
 }
 
-fn Lobby.enter_room(edit self, edit tx: Tx, name: Str, number: Size) fails Rejected {
+fn Lobby.enter_room(edit self, edit tx: Tx, name: Str, number: Size, code: Text?) fails Rejected {
   if @players.at(name).room is some(current) {
     fail Rejected { message: "You're already in room {current}. Type leave first." }
   }
 
-  if not @rooms.has(number) { fail Rejected { message: "There's no room {number}." } }
+  // Without its code, a private room can't be told from one that has closed.
+  if not (@rooms.get(number) is some(found) and found.admits(code)) {
+    fail Rejected { message: "There's no room {number}." }
+  }
+
   @change_room(edit tx, number, (place, notices) => place.join(edit notices, name))
   @players.at_to_edit(name).room = number
 }

@@ -17,6 +17,17 @@ test "a long list shows the newest rooms" {
   expect listing.ends_with("Room 23: p23\nOlder rooms not shown: 3\n")
 }
 
+test "a private room isn't listed, or counted among the older rooms" {
+  var state = Lobby {}, tx = Tx.for_test()
+  for i in 1..=22 {
+    expect state.arrive(edit tx, "p{i}")
+    _ = state.type_line("p{i}", if i == 1 { "new private" } else { "new" })
+  }
+
+  shown = List.filled_by(20, i => "Room {i + 3}: p{i + 3}\n").join("")
+  expect state.type_line(each("p1", "p2"), "list") == "{shown}Older rooms not shown: 1\n"
+}
+
 test "an outbox that isn't read stops growing, and ends its connection" {
   var state = Lobby {}, tx = Tx.for_test()
   expect state.arrive(edit tx, "ann")

@@ -108,6 +108,7 @@ test "the help and the rules fit in 80 columns" with scenarios {
     arrive("ann")
     reply = send("ann", "help\nrules\n")
     expect reply.contains("a turn may take 3 minutes")
+    expect reply.contains("\n  new private ") and reply.contains("\n  join 3 CODE ")
     expect reply.lines().all(line => line.size < 80)
   })
 }
@@ -504,5 +505,99 @@ test "a stranger can't keep a friend out of a private room" with scenarios {
     for name in strangers { _ = send(name, attack) }
     expect send("bob", "join 1 {code}\n") == "You're in room 1: ann, bob.\n"
     expect receive("ann") == "bob has joined.\n"
+  })
+}
+
+test "a private room is hidden from all but those who have its code, in either case"
+    with scenarios {
+  with_server(() => {
+    for name in ["ann", "bob", "eve"] { arrive(name) }
+    code = open_private("ann", 1)
+    near_miss = code[..9] + if code.ends_with("x") { "y" } else { "x" }
+    expect send("eve", "list\n") == "No room has a free seat. Type new to open one.\n"
+    expect send("eve", "join 1\njoin 1 {near_miss}\n") == "There's no room 1.\n".repeat(2)
+    expect receive("ann") == ""
+    expect send("bob", "JOIN 1 {code.upper_ascii()}\n") == "You're in room 1: ann, bob.\n"
+    expect receive("ann") == "bob has joined.\n"
+  })
+}
+
+test "wrong codes don't use up a private room's joins, and right ones do" with scenarios {
+  with_server(() => {
+    for name in ["ann", "bob", "eve"] { arrive(name) }
+    code = open_private("ann", 1)
+    guesses = List.filled_by(100, i => "join 1 {i.zero_pad(10)}\n").join("")
+    expect send("eve", guesses) == "There's no room 1.\n".repeat(100)
+
+    // Ann's own entry was the first of the 30.
+    expect send("bob", "join 1 {code}\nleave\n".repeat(29)).count("You're in room 1: ann, bob.")
+      == 29
+    expect send("bob", "join 1 {code}\n")
+      == "That room has had too many visitors. Try again in a minute.\n"
+    expect send("eve", "join 1\n") == "There's no room 1.\n"
+  })
+}
+
+test "a code lasts through a game and its host's leaving, until the room closes" with scenarios {
+  with_server(() => {
+    for name in ["ann", "bob", "cy", "eve"] { arrive(name) }
+    code = open_private("ann", 1)
+    _ = send("bob", "join 1 {code}\nstart\n")
+    expect send("cy", "join 1 {code}\n") == "That room is in the middle of a game.\n"
+    expect send("eve", "join 1\n") == "There's no room 1.\n"
+
+    for _ in 0..7 {
+      for name in ["ann", "bob"] { _ = take_turns(name) }
+    }
+
+    expect send("ann", "look\nleave\n").ends_with("begin one.\nYou've left room 1.\n")
+    expect send("eve", "list\n") == "No room has a free seat. Type new to open one.\n"
+    expect send("cy", "join 1 {code}\n") == "You're in room 1: bob, cy.\n"
+
+    for name in ["bob", "cy"] { _ = send(name, "leave\n") }
+    expect send("cy", "join 1 {code}\n") == "There's no room 1.\n"
+  })
+}
+
+test "a code opens only its own room, and an open room ignores it" with scenarios {
+  with_server(() => {
+    for name in ["ann", "bob", "cy", "eve"] { arrive(name) }
+    code = open_private("ann", 1)
+    _ = send("bob", "new\n")
+    _ = open_private("cy", 3)
+    expect send("eve", "list\n") == "Room 2: bob\n"
+    expect send("eve", "join 3 {code}\n") == "There's no room 3.\n"
+    expect send("eve", "join 2 {code}\n") == "You're in room 2: bob, eve.\n"
+    expect send("eve", "join 1 {code}\njoin 1\njoin 9\nnew private\n")
+      == "You're already in room 2. Type leave first.\n".repeat(4)
+  })
+}
+
+test "when friends and strangers join at once, only friends get the seats" with scenarios {
+  with_server(() => {
+    for i in 0..7 { arrive("p{i}") }
+    code = open_private("p6", 1)
+    replies = simulate(
+      only: [],
+      () => tasks.map_index(
+        6,
+        i => send("p{i}", if i < 4 { "join 1 {code}\n" } else { "join 1\n" }),
+      ),
+    )
+    expect replies[..4].count(reply => reply.starts_with("You're in room 1")) == 3
+    expect replies[..4].count(reply => reply == "That room is full.\n") == 1
+    expect replies[4..].all(reply => reply == "There's no room 1.\n")
+  })
+}
+
+test "whoever takes a departed member's name is a stranger to the private room" with scenarios {
+  with_server(() => {
+    for name in ["ann", "bob"] { arrive(name) }
+    code = open_private("ann", 1)
+    _ = send("bob", "join 1 {code}\nstart\n")
+    close("ann")
+    expect send("eve", "ann\njoin 1\n").ends_with("disconnect\nThere's no room 1.\n")
+    expect take_turns("bob").contains("The wind shakes the nest")
+    expect receive("eve") == ""
   })
 }

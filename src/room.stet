@@ -1,6 +1,8 @@
 // A room of players, who play one game after another. Its methods use no socket. They add what each
 // player is told to `notices`.
+import clock
 import rate_limit
+import sha256
 import ./command { Choice, Rejected }
 import ./round { Notice, Round, waits_for_player }
 import ./scatter { BirdCount, max_birds }
@@ -8,16 +10,28 @@ import ./scatter { BirdCount, max_birds }
 // Each visit is announced, so without a limit, a stranger could fill the members' outboxes.
 const join_limit = rate_limit.WindowLimit { n: 30, per: 1m }
 
+const code_size = 10
+
+// Draws a private room's code, which is lowercase letters and digits.
+pub fn fresh_code() -> Text { clock.random_id(36.pow(code_size)).to_radix(36, code_size) }
+
 // While there's a round, every member has a seat in it.
 pub type Room {
   pub readonly members: List<Text> = [],
+  code: Text?,  // An open room has none.
   round: Round? = none,
   joins: rate_limit.Window = rate_limit.Window.new(),
 }
   // A room never keeps a game that's over, or one that has stopped at a computer bird's turn.
   claim if @round is some(current) { waits_for_player(current) }
 
-pub fn Room.new() -> Room { Room {} }
+pub fn Room.new(code: Text?) -> Room { Room { code } }
+
+// Whether someone who gave this code may know of the room, and ask to join it.
+pub fn Room.admits(self, given: Text?) -> Bool {
+  code = @code else return true
+  given is some(guess) and sha256.constant_time_eq(guess, code)
+}
 
 fn Room.tell_all(self, edit notices: List<Notice>, text: Str) {
   for name in @members { notices.push(Notice { to: name, text }) }

@@ -1,5 +1,5 @@
 // Checks the built server for what a simulation can't show: real sockets, speed and load. A hundred
-// rooms play the largest game at once, with one to four players in each.
+// rooms play the largest game at once, with one to four players in each. A third are private.
 //
 // It starts with the program's path in PROGRAM and a free port in PORT.
 import exec
@@ -39,7 +39,7 @@ fn play_room(port: net.Port, room: Int, player_count: Size) {
   }
 
   // A megabyte on one line is skipped, and the player carries on.
-  players[0].send("x".repeat(1 << 20) + "\nnew\n")
+  players[0].send("x".repeat(1 << 20) + if room % 3 == 0 { "\nnew private\n" } else { "\nnew\n" })
   invitation = read_after(edit players[0], "Friends can type: ")
   for edit player in players[1..] {
     player.send("{invitation}\n")
