@@ -299,3 +299,50 @@ test "a player is shown both of their own loops, in words and in the picture" (
     expect board.count(inner) == 5 and board.count(outer) == 5 and board.count("[") == 10
   }
 }
+
+// Stands in for the system's random numbers, so that a test can draw the same ones twice.
+type Dice { rng: random.Rng }
+
+Dice is Random {
+  fn below(edit self, n: Int) -> Int {
+    if n > 0 { @rng.below(n) } else { 0 }
+  }
+
+  fn bytes(edit self, n: Int) -> List<u8> { @rng.bytes(n) }
+}
+
+// Two players, of whom the first has decided one of the hoop's crossings.
+fn second_player_to_move() -> Round {
+  var played = start_pair()
+  _ = played.take_step(:choose(0, over(1, tangle.hoop)))
+  expect played.mover() == 1
+  played
+}
+
+// Whether `hits` in `tries` is within four standard deviations of what this chance would give.
+fn is_about(hits: Int, tries: Int, chance: F64) -> Bool {
+  (F64(hits) - F64(tries) * chance).abs() < 4.0 * (F64(tries) * chance * (1.0 - chance)).sqrt()
+}
+
+test "a pair that an overdue turn settles at the hoop holds half the time, whoever's loop it is"
+    with Random = Dice { rng: random.new(1) } {
+  var own = List<Bool>(), others = List<Bool>()
+  for _ in 0..100 {
+    start = second_player_to_move()
+    for deal in 0..50 {
+      var played = start.redealt(deal)
+      _ = played.take_step(:stall)
+      nest = played.game.nest
+      for strand in nest.neighbors(tangle.hoop) {
+        if nest.meetings(tangle.hoop, strand).any(at => nest.crossings[at].top is none) { continue }
+        edit outcomes = if strand == played.game.view(1).hand.inner { own } else { others }
+        outcomes.push(nest.holds(tangle.hoop, strand))
+      }
+    }
+  }
+
+  for outcomes in [own, others] {
+    (held, settled) = (outcomes.count(holds => holds), outcomes.size)
+    expect settled > 100 and is_about(held, settled, 0.5)
+  }
+}
