@@ -219,10 +219,15 @@ fn Round.play_computers(edit self, edit notices: List<Notice>) {
 }
 
 // The move that the computer would make for the bird whose turn it is.
-fn Round.computer_move(edit self) -> Move { computer.choose_move(@game.view(@mover()), edit @rng) }
+fn Round.computer_move(edit self) -> Move {
+  // The move goes by that bird's loops, and often shows one. So it's never made for a player.
+  proved require not waits_for_player(self)
+
+  computer.choose_move(@game.view(@mover()), edit @rng)
+}
 
 fn Round.play_for(edit self, edit notices: List<Notice>, seat: Seat) {
-  proved require @game.seat_to_move() == seat
+  proved require @game.seat_to_move() == seat and not waits_for_player(self)
   claim Round.apply never failed
   claim @game.nest.undecided_count() < old @game.nest.undecided_count()
 

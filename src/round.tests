@@ -175,13 +175,13 @@ test "nothing that the others hear before the scores depends on a bird's loops" 
   name = copy one.birds[owner].name
   loop {
     var other = one.redealt(swapping)
-    heard = overheard(one.take_step(step), name)
-    heard_otherwise = overheard(other.take_step(step), name)
+    luck = random.new(rng.next())
+    heard = overheard(one.take_step_with(luck, step), name)
+    heard_otherwise = overheard(other.take_step_with(luck, step), name)
 
-    // When the computer plays for the owner, it rightly goes by the owner's loops. Once it has made
-    // a different move, the two games can't be compared.
-    is_played_for = not one.birds[owner].is_player or step is :stall
-    fork = if is_played_for {
+    // When the computer has the owner's seat, it rightly goes by the owner's loops. Once it has
+    // made a different move, the two games can't be compared.
+    fork = if not one.birds[owner].is_player {
       first_other_move(heard, heard_otherwise, one.birds[owner].name)
     } else {
       none
@@ -309,6 +309,34 @@ Dice is Random {
   }
 
   fn bytes(edit self, n: Int) -> List<u8> { @rng.bytes(n) }
+}
+
+fn Round.take_step_with(edit self, luck: random.Rng, step: Step) -> List<Notice> {
+  with Random = Dice { rng: luck } { @take_step(step) }
+}
+
+// The second round has another deal. It has another generator for the computer too, since what's
+// left of that depends on the loops of the computer birds that have used it.
+test "the moves that are made for a player who's out of time don't depend on who owns any loop" (
+  seed: Int,
+  count: BirdCount,
+) {
+  var rng = random.new(seed)
+  var played = any_round(count, edit rng)
+  _ = played.take_step(:begin)
+  while not played.is_over() {
+    slow = copy played.birds[played.mover()].name
+    luck = random.new(rng.next())
+    var one = copy played
+    var other = Round { ..played.redealt(rng.below(1000)), rng: random.new(rng.next()) }
+    moves = moves_by(slow, one.take_step_with(luck, :stall))
+    expect not moves.is_empty() and moves == moves_by(slow, other.take_step_with(luck, :stall))
+    _ = played.take_step(played.any_step(edit rng))
+  }
+}
+
+fn moves_by(mover: Str, notices: [Notice]) -> List<Notice> {
+  notices.filter(notice => notice.text.starts_with("{mover} puts "))
 }
 
 // Two players, of whom the first has decided one of the hoop's crossings.

@@ -19,7 +19,7 @@ pub fn board_hides_rivals(one: Round, redealt: Game, seat: Seat) -> Bool fails n
 // against, and nor does the generator that it leaves for its next move.
 pub fn computer_ignores_rivals(take one: Round, redealt: Game, seat: Seat) -> ProofOnly<Bool>
     fails nothing {
-  proved require one.game.seat_to_move() == seat
+  proved require one.game.seat_to_move() == seat and not waits_for_player(one)
   proved require game.differ_only_in_rivals(one.game, redealt, seat)
   claim result
 
