@@ -1,22 +1,7 @@
 # Notes
 
 ## Open questions
-SPEC.md is a short brief, so these were decided here. The owner may want them otherwise.
-
-- **How many crossings make a turn?** Two, except that the first turn is one. Whoever decides the
-  last crossing of a pair decides whether it holds, and every pair crosses an even number of times.
-  So with one crossing a turn, the second of two players could settle every pair in the nest.
-- **Who wins?** Each player owns one loop that crosses the hoop and one that doesn't. A loop that
-  stays scores a point for each hold in its shortest chain, the most points win, and a tie is
-  shared. With fixed points for staying, nearly every game between two computer birds was a tie.
-- **What if a player leaves or stalls?** The computer takes over a leaver's seat and loops for the
-  rest of the game, and there's no way to come back to it. While another player is in the room, a
-  turn may take three minutes, and then the computer finishes that one turn.
-- **Should the computer play to win for someone who's out of time?** It does, and that can give
-  their loops away. When it settles a pair with the hoop, it mostly lets its own loop slip, to hang
-  lower, and makes the others hold. In two-bird games, guessing by the first such move was right
-  about seven times in eight, against one in two by chance. Playing at random would keep the secret,
-  but make a missed turn cost more.
+None.
 
 ## Rules that must always hold
 1. A loop stays exactly when a chain of holding pairs joins it to the hoop. Two loops hold when
@@ -33,8 +18,21 @@ SPEC.md is a short brief, so these were decided here. The owner may want them ot
     outside the room.
 11. Nothing that someone without the code types can change a private room, or send its members a
     line.
+12. The moves that are made for me when I'm out of time don't depend on who owns any loop.
 
 ## Other rules
+- A turn is two crossings, except that the first turn is one. Whoever decides the last crossing of a
+  pair decides whether it holds, and every pair crosses an even number of times. So with one
+  crossing a turn, the second of two players could settle every pair in the nest.
+- Each player owns one loop that crosses the hoop and one that doesn't. A loop that stays scores a
+  point for each hold in its shortest chain, the most points win, and a tie is shared. With fixed
+  points for staying, nearly every game between two computer birds was a tie.
+- While another player is in the room, a turn may take three minutes, so that nobody can hold up the
+  game. Then each crossing that's left in that turn is picked at random from the undecided ones, and
+  either strand is as likely to go on top. The player keeps the seat. Playing to win for them would
+  give their loops away.
+- The computer takes over a leaver's seat and loops for the rest of the game, so that the others can
+  finish, and there's no way to come back to it. Like any computer bird, it plays to win.
 - Loops are rectangles, so none crosses itself, and two of them cross 0, 2 or 4 times. Every nest has
   a pair that crosses four times.
 - Two, three or four birds get 6, 8 or 10 loops, with 24, 30 or 40 crossings, so each bird decides

@@ -76,17 +76,20 @@ The proofs are about calls that return. It isn't proved that the server never pa
   only tested.
 - The first turn is one crossing. Then the seats go round in order, with two crossings each, or one
   if that's all that's left.
-- A move that the computer picks is legal. A room never keeps a game that's over, or one that has
-  stopped at a computer bird's turn. A leaver's seat goes to the computer, and finishing an overdue
-  turn decides at least one crossing. That the server does either when a player goes, or when time
-  is up, is only tested. So is that the computer then hands the game back, and that a room doesn't
-  drop an unfinished game.
+- A move that's picked by the computer, or at random, is legal. A room never keeps a game that's
+  over, or one that has stopped at a computer bird's turn. A leaver's seat goes to the computer, and
+  finishing an overdue turn decides at least one crossing. That the server does either when a player
+  goes, or when time is up, is only tested. So is that random play stops at the end of that turn,
+  and that a room doesn't drop an unfinished game.
 
 **Secrets** (src/secrecy.stet, src/game.stet, src/main.stet)
 - The board that a seat is shown doesn't depend on the other birds' loops, whoever's turn it is, and
   it's addressed only to that seat's player. Delivering it is only tested.
 - The computer's move doesn't depend on the loops of the birds that it's playing against. It does
-  depend on the loops of the seat that it's playing for, and often gives one of them away.
+  depend on the loops of the seat that it's playing for, and often gives one of them away. So it
+  never picks a move for a player who's still in the game.
+- Each move that's made for a player who's out of time comes from a function that's given only the
+  nest, which has no owners in it. That it picks crossings and strands evenly is only tested.
 - No other code takes a seat's view, and none asks for a hand until every crossing is decided. Whose
   turn it is, and why a move is refused, don't depend on the hands. A new method of `Game` that gave
   out a hand would be outside these proofs, and so would the time that a reply takes.
@@ -95,9 +98,9 @@ The proofs are about calls that return. It isn't proved that the server never pa
 
 ## What's only tested
 - That the linking number agrees with Gauss's integral over the same loops in space.
-- That nothing the others are told before the scores depends on a bird's loops, as long as the same
-  moves are made. Generated games try this from every seat, with looks, refusals, leavers, overdue
-  turns and computer birds.
+- That nothing the others are told before the scores depends on a bird's loops, as long as the
+  players and the computer choose the same moves. Generated games try this from every seat, with
+  looks, refusals, leavers, overdue turns and computer birds.
 - That the picture after the shake, the verdicts, the scores and the winners all follow from the
   holds that were announced during the game.
 - The other pictures, the table's forecasts and the wording. The chains, partners and slips in an

@@ -48,6 +48,7 @@ pub const rules_text = """
   Birds take turns deciding which strand goes on top at the numbered crossings.
   The first turn is one crossing, and each later turn is two. A crossing is
   decided once. If another player is waiting, a turn may take {turn_minutes} minutes.
+  When time runs out, the rest of that turn is played at random.
 
   A crossing counts +1 or -1, as the table shows: "7: A+/B-" means that crossing
   7 counts +1 with A on top, and -1 with B on top. Half the sum of two loops'

@@ -108,6 +108,7 @@ test "the help and the rules fit in 80 columns" with scenarios {
     arrive("ann")
     reply = send("ann", "help\nrules\n")
     expect reply.contains("a turn may take 3 minutes")
+    expect reply.contains("When time runs out, the rest of that turn is played at random.")
     expect reply.contains("\n  new private ") and reply.contains("\n  join 3 CODE ")
     expect reply.lines().all(line => line.size < 80)
   })
@@ -261,12 +262,18 @@ test "a turn lasts three minutes, whatever its player types meanwhile" with scen
 
     wait(5s)
     heard = receive(first)
-    expect heard.starts_with("{second} is out of time, so the computer finishes the turn.\n")
+    news = "{second} is out of time, so the rest of the turn is played at random.\n{second} puts "
+    expect heard.starts_with(news)
     expect heard.count("{second} puts") == 1 and heard.contains("Your turn, with 2 crossings")
+
+    told = receive(second)
+    expect told.starts_with(news) and told.count(" puts ") == 1
+    expect told.ends_with("It's {first}'s turn.\n")
 
     // The slow player still has the seat.
     _ = take_turns(first)
     expect send(second, "look\n").contains("Your turn")
+    expect take_turns(second).starts_with("{second} puts ")
   })
 }
 

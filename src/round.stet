@@ -151,7 +151,7 @@ pub fn Round.play(edit self, edit notices: List<Notice>, name: Str, choice: Choi
 
   // One that's refused changes nothing, not even the turn clock, and nobody else hears of it.
   claim if fails { identical(self, old self) and notices == old notices }
-  claim before Round.computer_move(now) { not waits_for_player(now) }
+  claim before Round.play_for(now, _, _, _) { not waits_for_player(now) }
   claim if waits_for_player(old self) { @is_over() or waits_for_player(self) }
 
   seat = @seat_of(name)
@@ -214,7 +214,8 @@ fn Round.play_computers(edit self, edit notices: List<Notice>) {
   while @game.seat_to_move() is some(seat) and not @birds[seat].is_player {
     decreases @game.nest.undecided_count()
 
-    @play_for(edit notices, seat)
+    move = @computer_move()
+    @play_for(edit notices, seat, move)
   }
 }
 
@@ -226,13 +227,26 @@ fn Round.computer_move(edit self) -> Move {
   computer.choose_move(@game.view(@mover()), edit @rng)
 }
 
-fn Round.play_for(edit self, edit notices: List<Notice>, seat: Seat) {
-  proved require @game.seat_to_move() == seat and not waits_for_player(self)
+// Picks any undecided crossing, and either of its strands. It can't share the computer's generator,
+// since how far that has got depends on the computer birds' loops.
+fn random_move(nest: Tangle) -> Move {
+  undecided =
+    List.filled_by(nest.crossings.size, at => at).filter(at => nest.crossings[at].top is none)
+  index = undecided[Random.below(undecided.size)]
+  crossing = nest.crossings[index]
+  Move { index, top: if Random.below(2) == 0 { crossing.across } else { crossing.down } }
+}
+
+// Makes a move for a computer bird, or for a player who's out of time.
+fn Round.play_for(edit self, edit notices: List<Notice>, seat: Seat, move: Move) {
+  proved require @game.seat_to_move() == seat
+  proved require @game.nest.crossings.get(move.index) is some(crossing)
+    and crossing.top is none
+    and crossing.involves(move.top)
   claim Round.apply never failed
   claim @game.nest.undecided_count() < old @game.nest.undecided_count()
 
-  move = @computer_move()
-  @apply(edit notices, seat, move) catch _ { panic("a computer bird's move was refused") }
+  @apply(edit notices, seat, move) catch _ { panic("a move that the server picked was refused") }
 }
 
 // Carries on to the next player's turn, or to the end of the game.
@@ -254,20 +268,27 @@ fn Round.pass_turn(edit self, edit notices: List<Notice>) {
 
 pub fn Round.is_overdue(self, now: MonotonicTime) -> Bool { now - @turn_began >= 1m * turn_minutes }
 
-// The computer decides what's left of this one turn. The player keeps the seat.
+// What's left of this one turn is played at random. The player keeps the seat.
 pub fn Round.finish_turn(edit self, edit notices: List<Notice>) {
   claim @birds == old @birds
+
+  // A move that's made for a player was picked from the nest alone, which has no owners in it.
+  claim before Round.apply(now, _, _, move) {
+    not waits_for_player(now)
+      or (last random_move(now.game.nest) returned picked and picked == move)
+  }
 
   // However often players stall, the game gets nearer its end.
   claim @game.nest.undecided_count() < old @game.nest.undecided_count()
   claim @is_over() or waits_for_player(self)
 
   seat = @mover()
-  @tell_all(edit notices, "{@birds[seat].name} is out of time, so the computer finishes the turn.")
+  slow = @birds[seat].name
+  @tell_all(edit notices, "{slow} is out of time, so the rest of the turn is played at random.")
   while @game.seat_to_move() == seat {
     decreases @game.nest.undecided_count()
 
-    @play_for(edit notices, seat)
+    @play_for(edit notices, seat, random_move(@game.nest))
   }
 
   @pass_turn(edit notices)
@@ -279,7 +300,7 @@ pub fn Round.replace_player(edit self, edit notices: List<Notice>, name: Str) {
 
   // Nobody else loses a seat, or has a move made for them.
   claim every seat, bird in old @birds { bird.name == name or @birds[seat] == bird }
-  claim before Round.computer_move(now) { not waits_for_player(now) }
+  claim before Round.play_for(now, _, _, _) { not waits_for_player(now) }
   claim if waits_for_player(old self) { @is_over() or waits_for_player(self) }
 
   seat = @seat_of(name)

@@ -374,3 +374,30 @@ test "a pair that an overdue turn settles at the hoop holds half the time, whoev
     expect settled > 100 and is_about(held, settled, 0.5)
   }
 }
+
+test "an overdue turn is as likely to pick one undecided crossing or strand as another"
+    with Random = Dice { rng: random.new(2) } {
+  start = second_player_to_move()
+  var picked = List.filled(24, 0), across_on_top = List.filled(24, 0)
+  for _ in 0..3000 {
+    var played = copy start
+    _ = played.take_step(:stall)
+    for at, crossing in played.game.nest.crossings {
+      picked[at] += Int(crossing.top is not none)
+      across_on_top[at] += Int(crossing.top == crossing.across)
+    }
+  }
+
+  // The first player decided the first crossing, and the turn is two of the other 23.
+  for at in 1..24 {
+    expect is_about(picked[at], 3000, 2.0 / 23.0) and is_about(across_on_top[at], picked[at], 0.5)
+  }
+}
+
+test "a computer bird still plays to win, even in a leaver's seat" (seed: Int) {
+  var played = sample_round(seed, seed)
+  var rng = copy played.rng
+  best = computer.choose_move(played.game.view(0), edit rng)
+  _ = played.take_step(:leave(0))
+  expect played.game.nest.crossings[best.index].top == best.top
+}
