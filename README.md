@@ -96,7 +96,15 @@ The proofs are about calls that return. It isn't proved that the server never pa
 - The deal is seeded by a number that's drawn from the system's random source, out of at least 2^62.
   That nothing public shares that seed, and that every deal can come up, are only tested.
 
+**Private rooms** (src/lobby.stet, src/room.stet)
+- No command from someone outside a private room gets them in, or changes anything about that room,
+  unless it's a `join` with that room's code. Reading the line is only tested.
+- `new private` puts its player in a room whose code was just drawn from the system's random source,
+  out of at least 2^51. Nothing that's done in a room changes its code.
+
 ## What's only tested
+- That the right code lets a friend in. That someone without it can't send a private room's members
+  a line, isn't told the code, doesn't see the room in `list`, and is answered as if it didn't exist.
 - That the linking number agrees with Gauss's integral over the same loops in space.
 - That nothing the others are told before the scores depends on a bird's loops, as long as the
   players and the computer choose the same moves. Generated games try this from every seat, with

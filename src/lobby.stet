@@ -24,6 +24,10 @@ pub type Lobby {
   rooms: Table<Size, Room> = Table(),
   rooms_opened: Size = 0,
 }
+  // A new room never takes the place of another.
+  claim every number: Size {
+    if @rooms.has(number) { number <= @rooms_opened }
+  }
 
 fn Lobby.visit_tables(edit self, edit visitor: Visitor) {
   @players.visit(edit visitor)
@@ -46,6 +50,23 @@ pub fn Lobby.depart(edit self, edit tx: Tx, name: Str) {
 }
 
 pub fn Lobby.run(edit self, edit tx: Tx, name: Str, order: Command) fails Rejected {
+  // Nothing that's typed by someone outside a private room, without its code, gets them in or
+  // changes anything about the room.
+  claim every number: Size {
+    if old @rooms.get(number) is some(was)
+        and room.code_of(was) is some(code)
+        and old @players.get(name) is some(player)
+        and player.room != number
+        and order != :join(number, code) {
+      identical(@rooms.get(number), old @rooms.get(number)) and @players.get(name)?.room != number
+    }
+  }
+
+  // A room that's asked for as private is private, with a code that nobody could have known.
+  claim if succeeds and order is :new_private {
+    last room.fresh_code returned code and room.code_of(@rooms.at(@room_of(name))) == code
+  }
+
   match order {
     :help => @tell(edit tx, name, command.help_text)
     :rules => @tell(edit tx, name, command.rules_text)
@@ -166,6 +187,12 @@ fn Lobby.change_room<E>(
   number: Size,
   change: fn(edit Room, edit List<Notice>) fails E,
 ) fails E {
+  claim every other: Size {
+    other == number or identical(@rooms.get(other), old @rooms.get(other))
+  }
+
+  claim every name: Text { @players.get(name)?.room == old @players.get(name)?.room }
+
   var notices = List<Notice>()
   change(edit @rooms.at_to_edit(number), edit notices)
   for notice in notices { @tell(edit tx, notice.to, notice.text) }

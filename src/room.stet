@@ -13,7 +13,14 @@ const join_limit = rate_limit.WindowLimit { n: 30, per: 1m }
 const code_size = 10
 
 // Draws a private room's code, which is lowercase letters and digits.
-pub fn fresh_code() -> Text { clock.random_id(36.pow(code_size)).to_radix(36, code_size) }
+pub fn fresh_code() -> Text {
+  // It comes from the system's random source, and is one of too many to search.
+  claim last clock.random_id(limit) returned drawn
+    and limit >= 1 << 51
+    and result == drawn.to_radix(36, code_size)
+
+  clock.random_id(36.pow(code_size)).to_radix(36, code_size)
+}
 
 // While there's a round, every member has a seat in it.
 pub type Room {
@@ -24,11 +31,17 @@ pub type Room {
 }
   // A room never keeps a game that's over, or one that has stopped at a computer bird's turn.
   claim if @round is some(current) { waits_for_player(current) }
+  // Whoever comes, goes or plays, a room keeps its code.
+  claim every method { @code == old @code }
+
+pub spec fn code_of(place: Room) -> Text? { place.code }
 
 pub fn Room.new(code: Text?) -> Room { Room { code } }
 
 // Whether someone who gave this code may know of the room, and ask to join it.
 pub fn Room.admits(self, given: Text?) -> Bool {
+  claim result == (@code is none or given == @code)
+
   code = @code else return true
   given is some(guess) and sha256.constant_time_eq(guess, code)
 }
