@@ -104,7 +104,8 @@ The proofs are about calls that return. It isn't proved that the server never pa
 
 ## What's only tested
 - That the right code lets a friend in. That someone without it can't send a private room's members
-  a line, isn't told the code, doesn't see the room in `list`, and is answered as if it didn't exist.
+  a line, isn't told the code, doesn't see the room in `list`, and is answered as if it didn't
+  exist.
 - That the linking number agrees with Gauss's integral over the same loops in space.
 - That nothing the others are told before the scores depends on a bird's loops, as long as the
   players and the computer choose the same moves. Generated games try this from every seat, with
