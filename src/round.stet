@@ -286,6 +286,10 @@ pub fn Round.finish_turn(edit self, edit notices: List<Notice>) {
   slow = @birds[seat].name
   @tell_all(edit notices, "{slow} is out of time, so the rest of the turn is played at random.")
   while @game.seat_to_move() == seat {
+    // Without these, the claim that the game gets nearer its end takes a long search.
+    invariant @game.nest.undecided_count() <= old @game.nest.undecided_count()
+    invariant @game.seat_to_move() == seat
+      or @game.nest.undecided_count() < old @game.nest.undecided_count()
     decreases @game.nest.undecided_count()
 
     @play_for(edit notices, seat, random_move(@game.nest))
