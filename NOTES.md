@@ -16,9 +16,14 @@ None.
 9. Nobody can predict the deal, or work it out from the nest or the order of turns.
 10. Nobody gets into a private room without its code, and the server tells that code to nobody
     outside the room.
-11. Nothing that someone without the code types can change a private room, or send its members a
-    line.
+11. Nothing that someone without the code, or a member's key, types can change a private room, or
+    send its members a line.
 12. The moves that are made for me when I'm out of time don't depend on who owns any loop.
+13. Nobody can take my place without my key, and the server tells that key to nobody else.
+14. I come back to the same seat and the same loops, and my being away tells nobody which loops they
+    are.
+15. Dropping and coming back never gives me more time for a turn, or gets another player
+    disconnected.
 
 ## Other rules
 - A turn is two crossings, except that the first turn is one. Whoever decides the last crossing of a
@@ -40,8 +45,8 @@ None.
 - One loop of each half belongs to nobody. Such loops hold and fall like any other.
 - The order of turns is random. Nobody can pass, and every crossing is decided before the shake.
 - If every bird's loops fall, nobody wins.
-- A name is 1 to 16 ASCII letters or digits, and is taken only while its player is connected. Names
-  and commands ignore case.
+- A name is 1 to 16 ASCII letters or digits, and is taken only while its player is connected or
+  away. Names, keys and commands ignore case.
 - A room holds four players, and any of them may start a game. Nobody can join during one. The room
   stays together afterward, and closes when its last member leaves.
 - A room lets players in 30 times in any minute, and asks any more to try again later.
@@ -51,6 +56,24 @@ None.
   It's shown once, to the player who opened the room. An open room ignores a code.
 - With a wrong code or none, a private room answers as one that doesn't exist, whatever state it's
   in. Such tries aren't limited, and don't count toward its 30 joins.
+- A player's key is ten random lowercase letters and digits. It's shown after the greeting and just
+  above their first board of each game, and lasts until they quit or their name is freed.
+- A player whose connection ends during a game, for any reason but `quit`, is away. They keep their
+  name, seat and place in the room, and the turn clock counts them as a player. Five minutes after
+  the latest drop, they leave. If a turn is overdue at that moment, it's played at random first.
+- If the game ends meanwhile, an away player also leaves just before the next one starts, and that
+  `start` doesn't count them. A refused `start` changes nothing.
+- At most 10,000 players are away at once. After any further drop, or one outside a game, the player
+  leaves at once.
+- A player who comes back is told their room. During a game they get every move so far, as it was
+  announced, and their board. Between games they get the ending of the room's last game if they had
+  a seat when it ended, even if they've been out of the room since. A new owner of the name doesn't.
+  Nothing else that they missed is repeated. It isn't a join, so it needs no code and isn't one of
+  the room's 30.
+- A key also works while the player's old connection is open. That one is closed, nothing more that
+  it sends has any effect, and the others hear nothing.
+- A player may come back ten times in any minute, whether or not they were away. A wrong key gets
+  the same answer as a name that nobody has. Such tries aren't limited, and aren't among the ten.
 - A line over 256 bytes is ignored with a message. In place of a name, it ends the connection.
 - A connection ends after a minute of silence before its name. After that, it ends once 30 minutes
   pass in which its player types no line and is told nothing, which can't happen in a game with
