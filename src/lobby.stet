@@ -3,8 +3,10 @@
 import shared_state { SharedState, Table, Tx, Visitor }
 import tasks
 import ./command { Command, Rejected }
+import ./key { PlayerKey }
 import ./room { Room }
 import ./round { Notice }
+import ./scatter { BirdCount }
 
 const max_outbox_size = 64 << 10  // A player who falls further behind than this is disconnected.
 const max_rooms_listed = 20
@@ -13,7 +15,7 @@ pub const output_added = tasks.Notify.new()
 // What a player has yet to be sent. If `is_last` is set, the connection ends after that.
 pub data Outbox { text: Text = "", is_last: Bool = false }
 
-data Player { outbox: Outbox = Outbox {}, room: Size? = none }
+data Player { key: PlayerKey, outbox: Outbox = Outbox {}, room: Size? = none }
 
 pub shared port Shared = SharedState<Lobby>
 
@@ -39,9 +41,15 @@ pub fn new() -> SharedState<Lobby> { shared_state.new(Lobby {}, Lobby.visit_tabl
 // Returns false if the name is taken.
 pub fn Lobby.arrive(edit self, edit tx: Tx, name: Str) -> Bool {
   if @players.has(name) { return false }
-  @players.put(name, Player {})
-  @tell(edit tx, name, "Hello, {name}.\n{command.help_text}")
+  @players.put(name, Player { key: PlayerKey() })
+  @tell(edit tx, name, "Hello, {name}.")
+  @tell_key(edit tx, name)
+  @tell(edit tx, name, command.help_text)
   true
+}
+
+fn Lobby.tell_key(edit self, edit tx: Tx, name: Str) {
+  @tell(edit tx, name, @players.at(name).key.reminder(name))
 }
 
 pub fn Lobby.depart(edit self, edit tx: Tx, name: Str) {
@@ -95,7 +103,7 @@ pub fn Lobby.run(edit self, edit tx: Tx, name: Str, order: Command) fails Reject
     }
     :start(birds) => {
       if @players.at(name).room is none { _ = @open_room(edit tx, name, none) }
-      @change_room(edit tx, @room_of(name), (place, notices) => place.start(edit notices, birds))
+      @start_game(edit tx, @room_of(name), birds)
     }
     :look =>
       @change_room(edit tx, @room_of(name), (place, notices) => place.look(edit notices, name))
@@ -155,6 +163,14 @@ fn Lobby.leave_room(edit self, edit tx: Tx, name: Str, number: Size) {
   @players.at_to_edit(name).room = none
   @change_room(edit tx, number, (place, notices) => place.leave(edit notices, name))
   if @rooms.at(number).members.is_empty() { @rooms.remove(number) }
+}
+
+fn Lobby.start_game(edit self, edit tx: Tx, number: Size, birds: BirdCount?) fails Rejected {
+  @change_room(edit tx, number, (place, notices) => place.start(edit notices, birds))
+  for name in copy @rooms.at(number).members {
+    @tell_key(edit tx, name)
+    @change_room(edit tx, number, (place, notices) => place.look(edit notices, name))
+  }
 }
 
 // Runs until it's canceled, and finishes each turn whose time is up.

@@ -15,8 +15,19 @@ fn send(connection: Str, text: Str) -> Text {
 
 fn receive(connection: Str) -> Text { send(connection, "") }
 
-// Opens a connection, and gives the same name to it and to its player.
-fn arrive(name: Str) { expect send(name, "{name}\n").contains("Hello, {name}.") }
+fn reminder(name: Str, key: Str) -> Text {
+  "If you're cut off, connect again and give this as your name: {name} {key}\n"
+}
+
+// Opens a connection, and gives the same name to it and to its player. Returns the player's key.
+fn arrive_for_key(name: Str) -> Text {
+  greeting = send(name, "{name}\n")
+  key = greeting.cut_text("as your name: {name} ").1?.cut('\n').0 else panic("no key")
+  expect greeting.contains("Hello, {name}.\n{reminder(name, key)}Commands:")
+  key
+}
+
+fn arrive(name: Str) { _ = arrive_for_key(name) }
 
 test "a name is asked for until it's plain and free" with scenarios {
   with_server(() => {
@@ -606,5 +617,39 @@ test "whoever takes a departed member's name is a stranger to the private room" 
     expect send("eve", "ann\njoin 1\n").ends_with("disconnect\nThere's no room 1.\n")
     expect take_turns("bob").contains("The wind shakes the nest")
     expect receive("eve") == ""
+  })
+}
+
+test "a player alone is told their key, on arriving and before the first board of each game"
+    with scenarios {
+  with_server(() => {
+    names = ["ann", "bob"]
+    keys = names.map(name => arrive_for_key(name))
+    expect keys[0] != keys[1]
+    for key in keys {
+      expect key.size == 10 and key.bytes.all(it => it is 'a'..='z' | '0'..='9')
+    }
+
+    _ = send("ann", "new\n")
+    _ = send("bob", "join 1\n")
+    for _ in 0..2 {
+      for i, opening in [send("ann", "start 3\n"), receive("bob")] {
+        board = opening.cut_text(reminder(names[i], keys[i])).1 else panic("no reminder")
+        expect board == send(names[i], "look\n")
+        expect opening.count("Your secret loops") == 1 and not opening.contains(keys[1 - i])
+      }
+
+      for _ in 0..7 {
+        for name in names { _ = take_turns(name) }
+      }
+    }
+  })
+}
+
+test "whoever takes a freed name gets another key" with scenarios {
+  with_server(() => {
+    key = arrive_for_key("ann")
+    close("ann")
+    expect arrive_for_key("ann") != key
   })
 }

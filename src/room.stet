@@ -12,7 +12,7 @@ const join_limit = rate_limit.WindowLimit { n: 30, per: 1m }
 
 const code_size = 10
 
-// Draws a private room's code, which is lowercase letters and digits.
+// Draws a private room's code, or a player's key. It's lowercase letters and digits.
 pub fn fresh_code() -> Text {
   // It comes from the system's random source, and is one of too many to search.
   claim last clock.random_id(limit) returned drawn

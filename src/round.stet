@@ -37,7 +37,8 @@ spec fn keeps_decisions(was: Tangle, now: Tangle) -> Bool {
 // says nothing about the deal.
 fn fresh_rng() -> random.Rng { random.new(Random.below(Int.max_value())) }
 
-// Seats the players in a random order, with computer birds in the seats that are left.
+// Seats the players in a random order, with computer birds in the seats that are left. Each has yet
+// to be shown their first board, by `look`.
 pub fn Round.start(edit notices: List<Notice>, players: [Text], count: BirdCount) -> Round {
   require players.size <= count
 
@@ -74,7 +75,6 @@ fn Round.begin(edit self, edit notices: List<Notice>) {
   }
 
   @play_computers(edit notices)
-  for seat in 0..@birds.size { @show_board(edit notices, seat) }
 }
 
 pub fn Round.is_over(self) -> Bool { @game.seat_to_move() is none }

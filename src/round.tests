@@ -119,7 +119,10 @@ fn Round.any_step(self, edit rng: random.Rng) -> Step {
 fn Round.take_step(edit self, step: Step) -> List<Notice> {
   var notices = List<Notice>()
   match step {
-    :begin => @begin(edit notices)
+    :begin => {
+      @begin(edit notices)
+      for bird in @birds { @look(edit notices, bird.name) }
+    }
     :look(seat) => @look(edit notices, @birds[seat].name)
     :choose(seat, choice) => @play(edit notices, @birds[seat].name, choice) catch e {
       notices.push(Notice { to: @birds[seat].name, text: e.message })

@@ -1,0 +1,11 @@
+// The key with which a player comes back. Its text is private to this module, and comes out only in
+// the reminder.
+import ./room
+
+pub type PlayerKey { text: Text }
+
+pub fn PlayerKey.new() -> PlayerKey { PlayerKey { text: room.fresh_code() } }
+
+pub fn PlayerKey.reminder(self, name: Str) -> Text {
+  "If you're cut off, connect again and give this as your name: {name} {@text}"
+}
