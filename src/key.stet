@@ -1,10 +1,13 @@
 // The key with which a player comes back. Its text is private to this module, and comes out only in
 // the reminder.
+import sha256
 import ./room
 
 pub type PlayerKey { text: Text }
 
 pub fn PlayerKey.new() -> PlayerKey { PlayerKey { text: room.fresh_code() } }
+
+pub fn PlayerKey.fits(self, given: Str) -> Bool { sha256.constant_time_eq(given, @text) }
 
 pub fn PlayerKey.reminder(self, name: Str) -> Text {
   "If you're cut off, connect again and give this as your name: {name} {@text}"

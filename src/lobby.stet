@@ -1,5 +1,6 @@
 // The state that all connections share. A change runs on a draft, so if it fails or panics, the
 // state stays as it was and the other connections carry on.
+import rate_limit
 import shared_state { SharedState, Table, Tx, Visitor }
 import tasks
 import ./command { Command, Rejected }
@@ -10,12 +11,27 @@ import ./scatter { BirdCount }
 
 const max_outbox_size = 64 << 10  // A player who falls further behind than this is disconnected.
 const max_rooms_listed = 20
+const return_limit = rate_limit.WindowLimit { n: 10, per: 1m }
 pub const output_added = tasks.Notify.new()
 
 // What a player has yet to be sent. If `is_last` is set, the connection ends after that.
 pub data Outbox { text: Text = "", is_last: Bool = false }
 
-data Player { key: PlayerKey, outbox: Outbox = Outbox {}, room: Size? = none }
+// A connection's right to act for a player, which lasts until they come back on another. No two
+// sessions have the same number, so an old one can't act for the name's next owner either.
+pub type Session { pub readonly name: Text, number: Size }
+
+// A player who has quit keeps their name only until they've been told goodbye.
+type Status = connected | quitting
+
+data Player {
+  key: PlayerKey,
+  session: Size,  // the number of their latest
+  status: Status = :connected,
+  outbox: Outbox = Outbox {},
+  room: Size? = none,
+  returns: rate_limit.Window = rate_limit.Window.new(),
+}
 
 pub shared port Shared = SharedState<Lobby>
 
@@ -25,6 +41,7 @@ pub type Lobby {
   players: Table<Text, Player> = Table(),
   rooms: Table<Size, Room> = Table(),
   rooms_opened: Size = 0,
+  sessions_opened: Size = 0,
 }
   // A new room never takes the place of another.
   claim every number: Size {
@@ -38,26 +55,76 @@ fn Lobby.visit_tables(edit self, edit visitor: Visitor) {
 
 pub fn new() -> SharedState<Lobby> { shared_state.new(Lobby {}, Lobby.visit_tables) }
 
-// Returns false if the name is taken.
-pub fn Lobby.arrive(edit self, edit tx: Tx, name: Str) -> Bool {
-  if @players.has(name) { return false }
-  @players.put(name, Player { key: PlayerKey() })
+pub fn Lobby.arrive(edit self, edit tx: Tx, name: Str) -> Session fails Rejected {
+  if @players.has(name) {
+    fail Rejected { message: "That name is taken. What's another?" }
+  }
+
+  session = @open_session(name)
+  @players.put(name, Player { key: PlayerKey(), session: session.number })
   @tell(edit tx, name, "Hello, {name}.")
   @tell_key(edit tx, name)
   @tell(edit tx, name, command.help_text)
-  true
+  session
+}
+
+// Moves a player to a new connection.
+pub fn Lobby.come_back(edit self, edit tx: Tx, name: Str, given: Str) -> Session fails Rejected {
+  if not (@players.get(name) is some(found)
+      and found.key.fits(given)
+      and found.status != :quitting) {
+    fail Rejected { message: "That key doesn't fit. Try again, or give just a name." }
+  }
+
+  var returns = copy @players.at(name).returns
+  if returns.try_take(return_limit, Clock.monotonic()) is :wait(_) {
+    fail Rejected { message: "You've come back too often. Try again in a minute." }
+  }
+
+  session = @open_session(name)
+  edit player = @players.at_to_edit(name)
+  player = Player { ..player, session: session.number, outbox: Outbox {}, returns }
+
+  // This also wakes the old connection, which finds that it has been replaced.
+  @tell(edit tx, name, "Welcome back, {name}.")
+  if @players.at(name).room is some(number) {
+    @tell_room(edit tx, name, number)
+    var notices = List<Notice>()
+    @rooms.at(number).catch_up(edit notices, name)
+    @deliver(edit tx, notices)
+  }
+
+  session
+}
+
+fn Lobby.open_session(edit self, name: Str) -> Session {
+  @sessions_opened += 1
+  Session { name, number: @sessions_opened }
+}
+
+fn Lobby.is_current(self, session: Session) -> Bool {
+  @players.get(session.name)?.session == session.number
 }
 
 fn Lobby.tell_key(edit self, edit tx: Tx, name: Str) {
   @tell(edit tx, name, @players.at(name).key.reminder(name))
 }
 
-pub fn Lobby.depart(edit self, edit tx: Tx, name: Str) {
+// Called when a connection ends, for whatever reason.
+pub fn Lobby.hang_up(edit self, edit tx: Tx, session: Session) {
+  if @is_current(session) { @depart(edit tx, session.name) }
+}
+
+fn Lobby.depart(edit self, edit tx: Tx, name: Str) {
   if @players.at(name).room is some(number) { @leave_room(edit tx, name, number) }
   @players.remove(name)
 }
 
-pub fn Lobby.run(edit self, edit tx: Tx, name: Str, order: Command) fails Rejected {
+pub fn Lobby.obey(edit self, edit tx: Tx, session: Session, order: Command) fails Rejected {
+  if @is_current(session) { @run(edit tx, session.name, order) }
+}
+
+fn Lobby.run(edit self, edit tx: Tx, name: Str, order: Command) fails Rejected {
   // Nothing that's typed by someone outside a private room, without its code, gets them in or
   // changes anything about the room.
   claim every number: Size {
@@ -94,7 +161,7 @@ pub fn Lobby.run(edit self, edit tx: Tx, name: Str, order: Command) fails Reject
     }
     :join(number, code) => {
       @enter_room(edit tx, name, number, code)
-      @tell(edit tx, name, "You're in room {number}: {@rooms.at(number).members.join(", ")}.")
+      @tell_room(edit tx, name, number)
     }
     :leave => {
       number = @room_of(name)
@@ -116,13 +183,19 @@ pub fn Lobby.run(edit self, edit tx: Tx, name: Str, order: Command) fails Reject
     }
     :quit => {
       @tell(edit tx, name, "Goodbye.")
-      @players.at_to_edit(name).outbox.is_last = true
+      edit player = @players.at_to_edit(name)
+      player.outbox.is_last = true
+      player.status = :quitting
     }
   }
 }
 
 fn Lobby.room_of(self, name: Str) -> Size fails Rejected {
   @players.at(name).room else fail Rejected { message: "You aren't in a room." }
+}
+
+fn Lobby.tell_room(edit self, edit tx: Tx, name: Str, number: Size) {
+  @tell(edit tx, name, "You're in room {number}: {@rooms.at(number).members.join(", ")}.")
 }
 
 fn Lobby.room_list(self) -> Text {
@@ -211,11 +284,15 @@ fn Lobby.change_room<E>(
 
   var notices = List<Notice>()
   change(edit @rooms.at_to_edit(number), edit notices)
+  @deliver(edit tx, notices)
+}
+
+fn Lobby.deliver(edit self, edit tx: Tx, notices: [Notice]) {
   for notice in notices { @tell(edit tx, notice.to, notice.text) }
 }
 
 // Queues one or more lines for a player. It never waits, so a slow reader delays nobody else.
-pub fn Lobby.tell(edit self, edit tx: Tx, name: Str, lines: Str) {
+fn Lobby.tell(edit self, edit tx: Tx, name: Str, lines: Str) {
   edit outbox = @players.at_to_edit(name).outbox
   if outbox.is_last { return }
   outbox.is_last = outbox.text.size + lines.size > max_outbox_size
@@ -223,8 +300,18 @@ pub fn Lobby.tell(edit self, edit tx: Tx, name: Str, lines: Str) {
   tx.wake_all(output_added.derive_from_text(name))
 }
 
-pub fn Lobby.has_output(self, name: Str) -> Bool { @players.at(name).outbox.text != "" }
+pub fn Lobby.reply(edit self, edit tx: Tx, session: Session, lines: Str) {
+  if @is_current(session) { @tell(edit tx, session.name, lines) }
+}
 
-pub fn Lobby.take_outbox(edit self, name: Str) -> Outbox {
-  replace(edit @players.at_to_edit(name).outbox, Outbox {})
+pub fn Lobby.has_output(self, session: Session) -> Bool {
+  not @is_current(session) or @players.at(session.name).outbox.text != ""
+}
+
+pub fn Lobby.take_outbox(edit self, session: Session) -> Outbox {
+  if not @is_current(session) {
+    return Outbox { text: "You've connected from somewhere else. Goodbye.\n", is_last: true }
+  }
+
+  replace(edit @players.at_to_edit(session.name).outbox, Outbox {})
 }

@@ -1,14 +1,30 @@
+fn Lobby.session_of(self, name: Str) -> Session {
+  Session { name, number: @players.at(name).session }
+}
+
+fn Lobby.drain(edit self, name: Str) -> Outbox { @take_outbox(@session_of(name)) }
+
+fn Lobby.key_of(self, name: Str) -> Text { @players.at(name).key.reminder(name).last_bytes(10) }
+
+// A Window can't be compared, so `==` doesn't work on a Player.
+fn Player.is_same_as(self, other: Player) -> Bool {
+  now = Clock.monotonic()
+  (@key, @session, @status, @outbox, @room)
+      == (other.key, other.session, other.status, other.outbox, other.room)
+    and @returns.remaining(return_limit, now) == other.returns.remaining(return_limit, now)
+}
+
 fn Lobby.type_line(edit self, name: Str, line: Str) -> Text {
   var tx = Tx.for_test()
-  _ = @take_outbox(name)
+  _ = @drain(name)
   @run(edit tx, name, command.parse(line))
-  @take_outbox(name).text
+  @drain(name).text
 }
 
 test "a long list shows the newest rooms" {
   var state = Lobby {}, tx = Tx.for_test()
   for i in 1..=23 {
-    expect state.arrive(edit tx, "p{i}")
+    _ = state.arrive(edit tx, "p{i}")
     _ = state.type_line("p{i}", "new")
   }
 
@@ -20,7 +36,7 @@ test "a long list shows the newest rooms" {
 test "a private room isn't listed, or counted among the older rooms" {
   var state = Lobby {}, tx = Tx.for_test()
   for i in 1..=22 {
-    expect state.arrive(edit tx, "p{i}")
+    _ = state.arrive(edit tx, "p{i}")
     _ = state.type_line("p{i}", if i == 1 { "new private" } else { "new" })
   }
 
@@ -30,9 +46,9 @@ test "a private room isn't listed, or counted among the older rooms" {
 
 test "an outbox that isn't read stops growing, and ends its connection" {
   var state = Lobby {}, tx = Tx.for_test()
-  expect state.arrive(edit tx, "ann")
+  _ = state.arrive(edit tx, "ann")
   for _ in 0..100 { state.tell(edit tx, "ann", "x".repeat(1000)) }
-  outbox = state.take_outbox("ann")
+  outbox = state.drain("ann")
   expect outbox.is_last and outbox.text.ends_with("x\nYou fell too far behind. Goodbye.\n")
   expect 63 << 10 < outbox.text.size <= 64 << 10
 }
@@ -62,7 +78,7 @@ fn Lobby.act(edit self, name: Str, action: Action) {
     }
     :reconnect => {
       @depart(edit tx, name)
-      expect @arrive(edit tx, name)
+      _ = @arrive(edit tx, name)
     }
   }
 }
@@ -79,7 +95,7 @@ fn Lobby.answer(edit self, name: Str, line: Str) -> Text {
 
 test "whatever players do, each is in just the room that lists them" (steps: List<(Who, Action)>) {
   var state = Lobby {}, tx = Tx.for_test()
-  for who in Who.all { expect state.arrive(edit tx, who.name) }
+  for who in Who.all { _ = state.arrive(edit tx, who.name) }
   for (who, action) in steps {
     state.act(who.name, action)
     for other in Who.all {
@@ -99,7 +115,7 @@ test "whoever leaves or stalls, the clock finishes each game that has two player
   steps: List<(Who, Action)>,
 ) {
   var state = Lobby {}, tx = Tx.for_test()
-  for who in Who.all { expect state.arrive(edit tx, who.name) }
+  for who in Who.all { _ = state.arrive(edit tx, who.name) }
   for (name, line) in [
     ("ann", "new"),
     ("bob", "join 1"),
@@ -131,7 +147,7 @@ test "whoever leaves or stalls, the clock finishes each game that has two player
 fn lobby_of(player_count: Int) -> Lobby {
   var state = Lobby {}, tx = Tx.for_test()
   for i in 0..player_count {
-    expect state.arrive(edit tx, "p{i}")
+    _ = state.arrive(edit tx, "p{i}")
     _ = state.type_line("p{i}", if i == 0 { "new" } else { "join 1" })
   }
 
@@ -147,10 +163,10 @@ fn lobby_in_play(player_count: Int) -> Lobby {
 test "a turn is finished only if it's still overdue, for two, three or four players" {
   var state = lobby_in_play(each(2, 3, 4)), tx = Tx.for_test()
   state.finish_overdue_turn(edit tx, 1, Clock.monotonic() + 179s)
-  expect not state.take_outbox("p0").text.contains(" puts ")
+  expect not state.drain("p0").text.contains(" puts ")
 
   state.finish_overdue_turn(edit tx, 1, Clock.monotonic() + 180s)
-  expect state.take_outbox("p0").text.count(" puts ") == 1
+  expect state.drain("p0").text.count(" puts ") == 1
 }
 
 test "a player who leaves on the last turn ends the game, and the room can play again" {
@@ -159,7 +175,7 @@ test "a player who leaves on the last turn ends the game, and the room can play 
   is_p0_to_move = state.type_line("p0", "look").contains("Your turn, with 1 crossing")
   (leaver, stayer) = if is_p0_to_move { ("p0", "p1") } else { ("p1", "p0") }
   _ = state.type_line(leaver, "leave")
-  expect state.take_outbox(stayer).text.ends_with("Type start to play again.\n")
+  expect state.drain(stayer).text.ends_with("Type start to play again.\n")
   expect state.type_line(stayer, "start").contains("The grass is scattered.")
 }
 
@@ -188,7 +204,7 @@ test "however fast someone acts, they can't make another player fall too far beh
   actions: List<Action> = [:open, :join(0), :start(0), :leave, :look, :play_on, :reconnect]
   steps = [each(actions), each(actions), each(actions)]
   var state = Lobby {}, tx = Tx.for_test()
-  for name in ["ann", "bob"] { expect state.arrive(edit tx, name) }
+  for name in ["ann", "bob"] { _ = state.arrive(edit tx, name) }
   _ = state.type_line("ann", "new")
   loop {
     told = state.players.at("ann").outbox.text.size
@@ -258,17 +274,17 @@ test "whatever someone without its code does, a private room and its members don
   steps: List<(Who, Attempt)>,
 ) {
   var state = Lobby {}, tx = Tx.for_test(), codes = Map<Size, Text>()
-  for who in Who.all { expect state.arrive(edit tx, who.name) }
+  for who in Who.all { _ = state.arrive(edit tx, who.name) }
   for name in ["ann", "dee"] { _ = state.attempt(name, :open_private, edit codes) }
   expect codes.size == 2
   for i in 0..friends {
-    expect state.arrive(edit tx, "f{i}")
+    _ = state.arrive(edit tx, "f{i}")
     _ = state.attempt("f{i}", :join_with(1, :right), edit codes)
   }
 
   if is_playing { state.act("ann", :start(0)) }
   for (who, attempt) in steps {
-    for name in state.players.keys() { _ = state.take_outbox(name) }
+    for name in state.players.keys() { _ = state.drain(name) }
     was = copy state
     unlocked = state.attempt(who.name, attempt, edit codes)
     for number, code in codes {
@@ -283,9 +299,51 @@ test "whatever someone without its code does, a private room and its members don
       expect state.rooms.at(number).members == before.members
       expect state.players.at(who.name).room != number
       for member in before.members {
-        expect state.players.at(member) == was.players.at(member)
+        expect state.players.at(member).is_same_as(was.players.at(member))
         expect board_of(state, member) == board_of(was, member)
       }
     }
   }
+}
+
+test "a replaced connection can't act, be answered or hang up, even for the name's next owner" {
+  var state = lobby_in_play(2), tx = Tx.for_test()
+  replaced = state.session_of("p0")
+  _ = state.come_back(edit tx, "p0", state.key_of("p0"))
+  if each(false, true) {
+    state.depart(edit tx, "p0")
+    _ = state.arrive(edit tx, "p0")
+  }
+
+  was = copy state
+  state.obey(edit tx, replaced, each(Command.leave, :quit, :help))
+  state.reply(edit tx, replaced, "That line is too long.")
+  expect state.has_output(replaced)
+  expect state.take_outbox(replaced)
+    == Outbox { text: "You've connected from somewhere else. Goodbye.\n", is_last: true }
+  state.hang_up(edit tx, replaced)
+  for name in ["p0", "p1"] {
+    expect state.players.at(name).is_same_as(was.players.at(name))
+  }
+}
+
+test "a key that's wrong in any one place doesn't fit, nor the right one after quit" {
+  var state = lobby_in_play(2), tx = Tx.for_test()
+  key = state.key_of("p0")
+  misfit = Rejected { message: "That key doesn't fit. Try again, or give just a name." }
+  for at in 0..10 {
+    wrong = guessed(:wrong_at(at), 1, Map.of_pairs([(1, key)]))
+    expect state.come_back(edit tx, "p0", wrong) fails misfit
+  }
+
+  _ = state.type_line("p0", "quit")
+  expect state.come_back(edit tx, "p0", key) fails misfit
+}
+
+test "a player whose old connection fell too far behind starts afresh on the new one" {
+  var state = Lobby {}, tx = Tx.for_test()
+  _ = state.arrive(edit tx, "ann")
+  for _ in 0..100 { state.tell(edit tx, "ann", "x".repeat(1000)) }
+  session = state.come_back(edit tx, "ann", state.key_of("ann"))
+  expect state.take_outbox(session) == Outbox { text: "Welcome back, ann.\n" }
 }

@@ -2,7 +2,7 @@
 // race can be repeated.
 import sim
 import tasks
-import server/scenarios { checkpoint, close, send_sigterm, wait, write_bytes }
+import server/scenarios { checkpoint, close, send_sigterm, wait, write_bytes, write_bytes_until }
 
 fn with_server(scenario: fn()) {
   scenarios.run(main, settings: ["--listen", "127.0.0.1:8090"], scenario)
@@ -651,5 +651,138 @@ test "whoever takes a freed name gets another key" with scenarios {
     key = arrive_for_key("ann")
     close("ann")
     expect arrive_for_key("ann") != key
+  })
+}
+
+const misfit = "That key doesn't fit. Try again, or give just a name.\n"
+const too_often = "You've come back too often. Try again in a minute.\n"
+const replaced = "You've connected from somewhere else. Goodbye.\n"
+
+// Opens a connection, and returns the answer to this line at the name prompt.
+fn sign_in(connection: Str, line: Str) -> Text {
+  expect receive(connection) == "Over, Under, Hold\nWhat's your name, weaverbird?\n"
+  send(connection, "{line}\n")
+}
+
+// The order of turns is random, so a test names its players by that order.
+data Seated { name: Text, key: Text }
+
+fn start_pair_with_keys() -> (Seated, Seated) {
+  [ann, bob] = ["ann", "bob"].map(name => Seated { name, key: arrive_for_key(name) })
+    else panic("not two players")
+  _ = send("bob", "join 1 {open_private("ann", 1)}\n")
+  opening = send("ann", "start\n")
+  _ = receive("bob")
+  if opening.contains("Order of turns: ann, bob.") { (ann, bob) } else { (bob, ann) }
+}
+
+fn Seated.come_back(self, connection: Str) -> Text { sign_in(connection, "{@name} {@key}") }
+
+fn Seated.welcome(self) -> Text { "Welcome back, {@name}.\nYou're in room 1: ann, bob.\n" }
+
+test "a key works while the old connection is open, which is then closed and ignored"
+    with scenarios {
+  with_server(() => {
+    (first, second) = start_pair_with_keys()
+    board = send(first.name, "look\n")
+    expect first.come_back("new") == first.welcome() + board
+
+    farewell = write_bytes(first.name, "under 1 O\n", 1s)
+    expect farewell.bytes() == replaced and farewell.is_closed()
+    wait(10s)
+    expect receive(second.name) == "" and receive("new") == ""
+    expect send("new", "1 O\n").starts_with("{first.name} puts O over A at 1.")
+
+    key = arrive_for_key("cy")
+    expect sign_in("other", "cy {key}") == "Welcome back, cy.\n"
+    expect receive("cy") == replaced
+  })
+}
+
+test "lines that a stalled connection had already sent don't run once it's replaced"
+    with scenarios {
+  with_server(() => {
+    (first, second) = start_pair_with_keys()
+    _ = write_bytes(first.name, "look\n".repeat(200) + "1 O\nfly\nquit\n", 0s)
+    wait(5s)
+    expect first.come_back("new").starts_with(first.welcome())
+    if each(true, false) { expect receive(first.name).ends_with(replaced) }
+    wait(2m)
+    expect receive(second.name) == "" and receive("new") == ""
+  })
+}
+
+test "of the connections that give one key at once, just one is left with the seat" with scenarios {
+  with_server(() => {
+    (first, second) = start_pair_with_keys()
+    line = "{first.name} {first.key}\n"
+    heard = simulate(only: [], () => tasks.map_index(3, i => {
+      write_bytes_until("new-{i}", line, 5s, reply => reply.is_closed()).bytes().utf8_lossy()
+    }))
+
+    expect heard.count(text => text.ends_with(replaced)) == 2
+    expect receive(first.name) == replaced and receive(second.name) == ""
+    kept = heard.find_where(text => not text.ends_with(replaced)) else panic("none is left")
+    expect send("new-{kept}", "1 O\n").starts_with("{first.name} puts ")
+  })
+}
+
+test "only a valid name and then ten letters or digits is a try at a key" with scenarios {
+  with_server(() => {
+    key = arrive_for_key("ann")
+    expect sign_in("b", "{"z".repeat(16)} 0123456789") == misfit
+    for bad in [
+      "ann {key[..9]}",
+      "ann {key}0",
+      "ann {key[..9]}-",
+      "ann {key[..8]}é",
+      "ann {key} x",
+      "robo-1 {key}",
+      "{"z".repeat(17)} {key}",
+    ] {
+      expect send("b", "{bad}\n") == "A name is 1 to 16 letters or digits. What's yours?\n"
+    }
+
+    expect receive("ann") == ""
+    expect send("b", " Ann  {key.upper_ascii()} \r\n") == "Welcome back, ann.\n"
+  })
+}
+
+// The listener drops a connection that begins like an HTTP request.
+test "a player who's named after an HTTP method can come back in capitals" with scenarios {
+  with_server(() => {
+    for name in ["get", "head", "post", "connect"] {
+      line = "{name} {arrive_for_key(name)}".upper_ascii()
+      expect sign_in("new-{name}", line) == "Welcome back, {name}.\n"
+    }
+  })
+}
+
+test "a player may come back ten times a minute, and a refusal doesn't prolong the wait"
+    with scenarios {
+  with_server(() => {
+    key = arrive_for_key("ann")
+    for i in 0..10 {
+      expect sign_in("new-{i}", "ann {key}") == "Welcome back, ann.\n"
+    }
+
+    wait(55s)
+    expect sign_in("late", "ann {key}") == too_often
+    expect send("late", "ann {key}\n".repeat(10) + "ann 0123456789\n")
+      == too_often.repeat(10) + misfit
+    expect send("new-9", "leave\n") == "You aren't in a room.\n"
+    wait(5s)
+    expect send("late", "ann {key}\n") == "Welcome back, ann.\n"
+  })
+}
+
+test "coming back isn't one of a room's 30 joins, and works when they're used up" with scenarios {
+  with_server(() => {
+    key = arrive_for_key("ann")
+    arrive("bob")
+    _ = send("ann", "new\n")
+    expect sign_in("second", "ann {key}") == "Welcome back, ann.\nYou're in room 1: ann.\n"
+    expect send("bob", "join 1\nleave\n".repeat(30)).count("You're in room 1") == 29
+    expect sign_in("third", "ann {key}") == "Welcome back, ann.\nYou're in room 1: ann.\n"
   })
 }

@@ -10,7 +10,7 @@ import ./scatter { BirdCount, max_birds }
 // Each visit is announced, so without a limit, a stranger could fill the members' outboxes.
 const join_limit = rate_limit.WindowLimit { n: 30, per: 1m }
 
-const code_size = 10
+pub const code_size = 10
 
 // Draws a private room's code, or a player's key. It's lowercase letters and digits.
 pub fn fresh_code() -> Text {
@@ -71,6 +71,11 @@ pub fn Room.leave(edit self, edit notices: List<Notice>, name: Str) {
   @tell_all(edit notices, "{name} has left.")
   if edit @round is some(current) { current.replace_player(edit notices, name) }
   clear_if_over(edit @round)
+}
+
+// Shows a member who has come back where things stand.
+pub fn Room.catch_up(self, edit notices: List<Notice>, name: Str) {
+  if @round is some(current) { current.look(edit notices, name) }
 }
 
 // With no `birds`, the members play each other, or a lone member plays one computer bird.

@@ -4,8 +4,9 @@ import net
 import shared_state
 import tasks
 import server/listener
-import ./command
-import ./lobby { Shared }
+import ./command { Rejected }
+import ./lobby { Session, Shared }
+import ./room
 
 const max_line_size = 256
 const max_name_size = 16
@@ -21,11 +22,11 @@ pub const options: listener.Options = listener.Options {
   limits: tasks.Limits { cpu: :per_slice(10s), memory: 4 << 20 },
 }
 
-// However the connection ends, even in a panic, this is dropped, and the player leaves the lobby.
-unique type Presence { name: Text } cleanup depart(name)
+// However the connection ends, even in a panic, this is dropped, and the lobby is told.
+unique type Presence { session: Session } cleanup hang_up(session)
 
-fn depart(name: Str) {
-  shared_state.change(Shared, (state, tx) => state.depart(edit tx, name))
+fn hang_up(session: Session) {
+  shared_state.change(Shared, (state, tx) => state.hang_up(edit tx, session))
 }
 
 pub fn handle_connection(edit connection: listener.Connection) {
@@ -34,18 +35,18 @@ pub fn handle_connection(edit connection: listener.Connection) {
   claim never uses Net except [ask_name, listener.Connection.read_line_or, listener.Connection.send]
 
   presence = ask_name(edit connection)
-  name = presence.name
+  session = presence.session
   connection.idle_timeout = forever  // It counts only input, so `max_quiet` takes its place.
 
   // Whether the start of the current line was dropped.
   var is_overlong = false
   loop {
-    outbox = shared_state.change(Shared, (state, _) => state.take_outbox(name))
+    outbox = shared_state.change(Shared, (state, _) => state.take_outbox(session))
     connection.send(outbox.text)
     if outbox.is_last { return }
 
     connection.mark_idle()
-    received = wait_for_line(edit connection, name) catch :too_long {
+    received = wait_for_line(edit connection, session) catch :too_long {
       // A stray paste shouldn't cost a player the game.
       connection.skip(connection.buffered().find_or_end('\n'))
       is_overlong = true
@@ -54,60 +55,71 @@ pub fn handle_connection(edit connection: listener.Connection) {
 
     line = received else continue
     if is_overlong {
-      tell(name, "That line is too long.")
+      reply(session, "That line is too long.")
       is_overlong = false
     } else if not line.is_blank() {
-      run_line(name, line)
+      run_line(session, line)
     }
   }
 }
 
 // Returns none if there's output to send first.
-fn wait_for_line(edit connection: listener.Connection, name: Str) -> Text? {
+fn wait_for_line(edit connection: listener.Connection, session: Session) -> Text? {
   line = tasks.limit_waits(
     max_quiet,
     () => connection.read_line_or(
       max_line_size,
-      lobby.output_added.derive_from_text(name),
-      () => shared_state.read(Shared, state => state.has_output(name)),
+      lobby.output_added.derive_from_text(session.name),
+      () => shared_state.read(Shared, state => state.has_output(session)),
     ),
   )
 
   (try line).utf8_lossy()
 }
 
-fn run_line(name: Str, line: Str) {
+fn run_line(session: Session, line: Str) {
   shared_state.change(
     Shared,
-    (state, tx) => state.run(edit tx, name, command.parse(line)),
+    (state, tx) => state.obey(edit tx, session, command.parse(line)),
   ) catch e {
-    tell(name, e.message)
+    reply(session, e.message)
   }
 }
 
-fn tell(name: Str, lines: Str) {
-  shared_state.change(Shared, (state, tx) => state.tell(edit tx, name, lines))
+fn reply(session: Session, lines: Str) {
+  shared_state.change(Shared, (state, tx) => state.reply(edit tx, session, lines))
 }
 
 fn ask_name(edit connection: listener.Connection) -> Presence {
   connection.send("Over, Under, Hold\nWhat's your name, weaverbird?\n")
   loop {
     connection.mark_idle()
-    name = connection.read_line(max_line_size).trim().utf8_lossy().lower_ascii()
-    if not is_name(name) {
-      connection.send("A name is 1 to {max_name_size} letters or digits. What's yours?\n")
-    } else if shared_state.change(Shared, (state, tx) => state.arrive(edit tx, name)) {
-      return Presence { name }
-    } else {
-      connection.send("That name is taken. What's another?\n")
+    line = connection.read_line(max_line_size).utf8_lossy()
+    session = sign_in(line) catch e {
+      connection.send("{e.message}\n")
+      continue
+    }
+
+    return Presence { session }
+  }
+}
+
+fn sign_in(line: Str) -> Session fails Rejected {
+  match line.lower_ascii().words().list() {
+    [name] if is_name(name) =>
+      shared_state.change(Shared, (state, tx) => state.arrive(edit tx, name))
+    [name, key] if is_name(name) and key.size == room.code_size and is_plain(key) =>
+      shared_state.change(Shared, (state, tx) => state.come_back(edit tx, name, key))
+    else => fail Rejected {
+      message: "A name is 1 to {max_name_size} letters or digits. What's yours?",
     }
   }
 }
 
 // Other players see a name, so it mustn't be able to pass for a message or to drive a terminal.
-fn is_name(text: Str) -> Bool {
-  1 <= text.size <= max_name_size and text.bytes.all(byte => byte is 'a'..='z' | '0'..='9')
-}
+fn is_name(text: Str) -> Bool { 1 <= text.size <= max_name_size and is_plain(text) }
+
+fn is_plain(text: Str) -> Bool { text.bytes.all(byte => byte is 'a'..='z' | '0'..='9') }
 
 // The listener calls this whenever a connection ends, unless handle_connection returned normally.
 pub fn send_goodbye(socket: net.Conn, reason: listener.EndReason) {
