@@ -5,7 +5,7 @@ import shared_state { SharedState, Table, Tx, Visitor }
 import tasks
 import ./command { Command, Rejected }
 import ./key { PlayerKey }
-import ./room { Room }
+import ./room { Member, Room }
 import ./round { Notice }
 import ./scatter { BirdCount }
 
@@ -25,6 +25,7 @@ pub type Session { pub readonly name: Text, number: Size }
 type Status = connected | quitting
 
 data Player {
+  id: Size,  // the number of their first session
   key: PlayerKey,
   session: Size,  // the number of their latest
   status: Status = :connected,
@@ -61,7 +62,7 @@ pub fn Lobby.arrive(edit self, edit tx: Tx, name: Str) -> Session fails Rejected
   }
 
   session = @open_session(name)
-  @players.put(name, Player { key: PlayerKey(), session: session.number })
+  @players.put(name, Player { id: session.number, key: PlayerKey(), session: session.number })
   @tell(edit tx, name, "Hello, {name}.")
   @tell_key(edit tx, name)
   @tell(edit tx, name, command.help_text)
@@ -90,7 +91,7 @@ pub fn Lobby.come_back(edit self, edit tx: Tx, name: Str, given: Str) -> Session
   if @players.at(name).room is some(number) {
     @tell_room(edit tx, name, number)
     var notices = List<Notice>()
-    @rooms.at(number).catch_up(edit notices, name)
+    @rooms.at(number).catch_up(edit notices, @member(name))
     @deliver(edit tx, notices)
   }
 
@@ -190,19 +191,21 @@ fn Lobby.run(edit self, edit tx: Tx, name: Str, order: Command) fails Rejected {
   }
 }
 
+fn Lobby.member(self, name: Str) -> Member { Member { name, id: @players.at(name).id } }
+
 fn Lobby.room_of(self, name: Str) -> Size fails Rejected {
   @players.at(name).room else fail Rejected { message: "You aren't in a room." }
 }
 
 fn Lobby.tell_room(edit self, edit tx: Tx, name: Str, number: Size) {
-  @tell(edit tx, name, "You're in room {number}: {@rooms.at(number).members.join(", ")}.")
+  @tell(edit tx, name, "You're in room {number}: {@rooms.at(number).names().join(", ")}.")
 }
 
 fn Lobby.room_list(self) -> Text {
   numbers = @rooms.keys_where((_, found) => found.admits(none) and found.has_free_seat()).sorted()
   if numbers.is_empty() { return "No room has a free seat. Type new to open one." }
   var lines = numbers.last_items(max_rooms_listed)
-    .map(number => "Room {number}: {@rooms.at(number).members.join(", ")}")
+    .map(number => "Room {number}: {@rooms.at(number).names().join(", ")}")
   if numbers.size > lines.size {
     lines.push("Older rooms not shown: {numbers.size - lines.size}")
   }
@@ -228,19 +231,20 @@ fn Lobby.enter_room(edit self, edit tx: Tx, name: Str, number: Size, code: Text?
     fail Rejected { message: "There's no room {number}." }
   }
 
-  @change_room(edit tx, number, (place, notices) => place.join(edit notices, name))
+  member = @member(name)
+  @change_room(edit tx, number, (place, notices) => place.join(edit notices, member))
   @players.at_to_edit(name).room = number
 }
 
 fn Lobby.leave_room(edit self, edit tx: Tx, name: Str, number: Size) {
   @players.at_to_edit(name).room = none
   @change_room(edit tx, number, (place, notices) => place.leave(edit notices, name))
-  if @rooms.at(number).members.is_empty() { @rooms.remove(number) }
+  if @rooms.at(number).is_empty() { @rooms.remove(number) }
 }
 
 fn Lobby.start_game(edit self, edit tx: Tx, number: Size, birds: BirdCount?) fails Rejected {
   @change_room(edit tx, number, (place, notices) => place.start(edit notices, birds))
-  for name in copy @rooms.at(number).members {
+  for name in @rooms.at(number).names() {
     @tell_key(edit tx, name)
     @change_room(edit tx, number, (place, notices) => place.look(edit notices, name))
   }

@@ -9,8 +9,8 @@ fn Lobby.key_of(self, name: Str) -> Text { @players.at(name).key.reminder(name).
 // A Window can't be compared, so `==` doesn't work on a Player.
 fn Player.is_same_as(self, other: Player) -> Bool {
   now = Clock.monotonic()
-  (@key, @session, @status, @outbox, @room)
-      == (other.key, other.session, other.status, other.outbox, other.room)
+  (@id, @key, @session, @status, @outbox, @room)
+      == (other.id, other.key, other.session, other.status, other.outbox, other.room)
     and @returns.remaining(return_limit, now) == other.returns.remaining(return_limit, now)
 }
 
@@ -99,11 +99,11 @@ test "whatever players do, each is in just the room that lists them" (steps: Lis
   for (who, action) in steps {
     state.act(who.name, action)
     for other in Who.all {
-      listing = state.rooms.keys_where((_, found) => found.members.has(other.name))
+      listing = state.rooms.keys_where((_, found) => found.names().has(other.name))
       expect listing.size <= 1 and listing.first() == state.players.at(other.name).room
     }
 
-    expect not state.rooms.any((_, found) => not (1 <= found.members.size <= 4))
+    expect not state.rooms.any((_, found) => not (1 <= found.names().size <= 4))
   }
 
   for who in Who.all { state.depart(edit tx, who.name) }
@@ -133,7 +133,7 @@ test "whoever leaves or stalls, the clock finishes each game that has two player
   // The largest game has 21 turns.
   for _ in 0..21 { state.act("ann", :stall) }
   for number in state.rooms.keys() {
-    members = copy state.rooms.at(number).members
+    members = state.rooms.at(number).names()
     if members.size < 2 { continue }
     for name in members {
       expect state.type_line(name, "look") fails Rejected {
@@ -190,7 +190,7 @@ test "start seats all of a room's players, and no fewer" {
 
   order = state.type_line("p0", "start").cut_text("Order of turns: ").1?.cut('.').0 else ""
   seated = order.split_text(", ").map(name => "{name}").sorted()
-  expect seated == if player_count == 1 { ["p0", "robo-1"] } else { state.rooms.at(1).members }
+  expect seated == if player_count == 1 { ["p0", "robo-1"] } else { state.rooms.at(1).names() }
 }
 
 test "a room that's full or playing isn't listed" {
@@ -292,13 +292,13 @@ test "whatever someone without its code does, a private room and its members don
 
       // The clock may finish a turn in any room.
       before = was.rooms.get(number) else continue
-      if number == unlocked or before.members.has(who.name) or attempt is :other(:stall) {
+      if number == unlocked or before.names().has(who.name) or attempt is :other(:stall) {
         continue
       }
 
-      expect state.rooms.at(number).members == before.members
+      expect state.rooms.at(number).names() == before.names()
       expect state.players.at(who.name).room != number
-      for member in before.members {
+      for member in before.names() {
         expect state.players.at(member).is_same_as(was.players.at(member))
         expect board_of(state, member) == board_of(was, member)
       }
@@ -346,4 +346,61 @@ test "a player whose old connection fell too far behind starts afresh on the new
   for _ in 0..100 { state.tell(edit tx, "ann", "x".repeat(1000)) }
   session = state.come_back(edit tx, "ann", state.key_of("ann"))
   expect state.take_outbox(session) == Outbox { text: "Welcome back, ann.\n" }
+}
+
+// Returns all that the player is told on the new connection.
+fn Lobby.bring_back(edit self, name: Str) -> Text {
+  var tx = Tx.for_test()
+  session = @come_back(edit tx, name, @key_of(name))
+  @take_outbox(session).text
+}
+
+// Lets the clock finish the game in room 1, and returns the ending as this player hears it.
+fn Lobby.stall_to_the_end(edit self, name: Str) -> Text {
+  loop {
+    @act(name, :stall)
+    news = @drain(name).text
+    if news.find_bytes("\nEvery crossing is decided.") is some(at) { return news[at..] }
+  }
+}
+
+test "the moves are repeated as they were announced, whoever has those seats now" {
+  var state = lobby_of(3), heard = ""
+  heard += state.type_line("p0", "start 4")
+  for turn in 0..12 {
+    state.act("p2", if turn == 6 { :leave } else { :stall })
+    heard += state.drain("p0").text
+  }
+
+  moves = heard.lines().filter(line => line.contains(" puts ")).join("\n")
+  expect moves.contains("\np2 puts ") and moves.contains("\nrobo-for-p2 puts ")
+  board = state.type_line("p0", "look")
+  expect state.bring_back("p0") == "Welcome back, p0.\nYou're in room 1: p0, p1.\n{moves}\n{board}"
+}
+
+test "between games, the last ending is repeated just to those who had a seat when it ended" {
+  var state = lobby_in_play(4)
+  state.act("p3", :leave)
+  ending = state.stall_to_the_end("p0")
+  expect ending.ends_with("Type start to play again.\n")
+
+  // p1 goes out and comes in again. p2 is now someone else, and p3 left before the end.
+  state.act("p1", :leave)
+  expect state.bring_back("p1") == "Welcome back, p1.\n"
+  state.act("p2", :reconnect)
+  for name in ["p1", "p2", "p3"] { _ = state.type_line(name, "join 1") }
+  place = "You're in room 1: p0, p1, p2, p3.\n"
+  for name in ["p0", "p1"] {
+    expect state.bring_back(name) == "Welcome back, {name}.\n{place}{ending}"
+  }
+
+  for name in ["p2", "p3"] {
+    expect state.bring_back(name) == "Welcome back, {name}.\n{place}"
+  }
+
+  _ = state.type_line("p0", "start")
+  board = state.type_line("p0", "look")
+  expect state.bring_back("p0") == "Welcome back, p0.\n{place}{board}"
+  next_ending = state.stall_to_the_end("p0")
+  expect state.bring_back("p2") == "Welcome back, p2.\n{place}{next_ending}"
 }

@@ -22,11 +22,18 @@ pub fn fresh_code() -> Text {
   clock.random_id(36.pow(code_size)).to_radix(36, code_size)
 }
 
+// A name passes to someone else once it's freed, but an id never does.
+pub data Member { name: Text, id: Size }
+
+// What was said when a game ended, and to which players.
+data Ending { text: Text, seated: List<Member> }
+
 // While there's a round, every member has a seat in it.
 pub type Room {
-  pub readonly members: List<Text> = [],
+  members: List<Member> = [],
   code: Text?,  // An open room has none.
   round: Round? = none,
+  last_ending: Ending? = none,
   joins: rate_limit.Window = rate_limit.Window.new(),
 }
   // A room never keeps a game that's over, or one that has stopped at a computer bird's turn.
@@ -46,13 +53,18 @@ pub fn Room.admits(self, given: Text?) -> Bool {
   given is some(guess) and sha256.constant_time_eq(guess, code)
 }
 
+// The members' names, in the order in which they entered.
+pub fn Room.names(self) -> List<Text> { @members.map(member => member.name) }
+
+pub fn Room.is_empty(self) -> Bool { @members.is_empty() }
+
 fn Room.tell_all(self, edit notices: List<Notice>, text: Str) {
-  for name in @members { notices.push(Notice { to: name, text }) }
+  for member in @members { notices.push(Notice { to: member.name, text }) }
 }
 
 pub fn Room.has_free_seat(self) -> Bool { @round is none and @members.size < max_birds }
 
-pub fn Room.join(edit self, edit notices: List<Notice>, name: Str) fails Rejected {
+pub fn Room.join(edit self, edit notices: List<Notice>, member: Member) fails Rejected {
   if @round is not none {
     fail Rejected { message: "That room is in the middle of a game." }
   }
@@ -62,20 +74,26 @@ pub fn Room.join(edit self, edit notices: List<Notice>, name: Str) fails Rejecte
     fail Rejected { message: "That room has had too many visitors. Try again in a minute." }
   }
 
-  @tell_all(edit notices, "{name} has joined.")
-  @members.push(name)
+  @tell_all(edit notices, "{member.name} has joined.")
+  @members.push(member)
 }
 
 pub fn Room.leave(edit self, edit notices: List<Notice>, name: Str) {
-  @members.retain(member => member != name)
+  @members.retain(member => member.name != name)
   @tell_all(edit notices, "{name} has left.")
   if edit @round is some(current) { current.replace_player(edit notices, name) }
-  clear_if_over(edit @round)
+  clear_if_over(edit @round, edit @last_ending, @members)
 }
 
 // Shows a member who has come back where things stand.
-pub fn Room.catch_up(self, edit notices: List<Notice>, name: Str) {
-  if @round is some(current) { current.look(edit notices, name) }
+pub fn Room.catch_up(self, edit notices: List<Notice>, member: Member) {
+  to = member.name
+  if @round is some(current) {
+    if current.moves != "" { notices.push(Notice { to, text: current.moves.trim_end() }) }
+    current.look(edit notices, to)
+  } else if @last_ending is some(ending) and ending.seated.has(member) {
+    notices.push(Notice { to, text: ending.text })
+  }
 }
 
 // With no `birds`, the members play each other, or a lone member plays one computer bird.
@@ -86,8 +104,8 @@ pub fn Room.start(edit self, edit notices: List<Notice>, birds: BirdCount?) fail
     fail Rejected { message: "There are {@members.size} players here." }
   }
 
-  @round = Round.start(edit notices, @members, count)
-  clear_if_over(edit @round)
+  @round = Round.start(edit notices, @names(), count)
+  clear_if_over(edit @round, edit @last_ending, @members)
 }
 
 pub fn Room.look(self, edit notices: List<Notice>, name: Str) fails Rejected {
@@ -97,7 +115,7 @@ pub fn Room.look(self, edit notices: List<Notice>, name: Str) fails Rejected {
 pub fn Room.play(edit self, edit notices: List<Notice>, name: Str, choice: Choice) fails Rejected {
   edit current = @round else fail no_game()
   current.play(edit notices, name, choice)
-  clear_if_over(edit @round)
+  clear_if_over(edit @round, edit @last_ending, @members)
 }
 
 // A player who keeps nobody waiting may think for as long as they like.
@@ -107,11 +125,14 @@ pub fn Room.is_overdue(self, now: MonotonicTime) -> Bool {
 
 pub fn Room.finish_turn(edit self, edit notices: List<Notice>) {
   if edit @round is some(current) { current.finish_turn(edit notices) }
-  clear_if_over(edit @round)
+  clear_if_over(edit @round, edit @last_ending, @members)
 }
 
-fn clear_if_over(edit played: Round?) {
-  if played is some(current) and current.is_over() { played = none }
+fn clear_if_over(edit played: Round?, edit last_ending: Ending?, seated: [Member]) {
+  if played is some(current) and current.is_over() {
+    last_ending = Ending { text: current.ending(), seated }
+    played = none
+  }
 }
 
 fn no_game() -> Rejected {

@@ -18,7 +18,13 @@ pub data Notice { to: Text, text: Text }
 // A computer bird's name has a hyphen, which a player's can't, so neither can pass for the other.
 data Bird { name: Text, is_player: Bool }
 
-pub type Round { game: Game, birds: List<Bird>, rng: random.Rng, turn_began: MonotonicTime }
+pub type Round {
+  game: Game,
+  birds: List<Bird>,
+  rng: random.Rng,
+  turn_began: MonotonicTime,
+  pub readonly moves: Text = "",  // a line for each move so far, as it was announced
+}
   // Whoever moves, stalls or leaves, a crossing that has been decided never changes.
   claim every method { keeps_decisions(old @game.nest, @game.nest) }
 
@@ -203,7 +209,9 @@ fn Round.apply(edit self, edit notices: List<Notice>, seat: Seat, move: Move) {
   (a, b) = (min(move.top, lower), max(move.top, lower))
   action = "puts {letter(move.top)} over {letter(lower)} at {crossing_number(move.index)}"
   effect = "{letter(a)}-{letter(b)}: {picture.outlook(@game.nest, a, b)}"
-  @tell_all(edit notices, "{@birds[seat].name} {action}. {effect}.")
+  announcement = "{@birds[seat].name} {action}. {effect}."
+  @moves.add("{announcement}\n")
+  @tell_all(edit notices, announcement)
 }
 
 fn Round.play_computers(edit self, edit notices: List<Notice>) {
@@ -313,7 +321,7 @@ pub fn Round.replace_player(edit self, edit notices: List<Notice>, name: Str) {
   if @mover() == seat { @pass_turn(edit notices) }
 }
 
-fn Round.ending(self) -> Text {
+pub fn Round.ending(self) -> Text {
   proved require @is_over()
 
   nest = @game.nest
