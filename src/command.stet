@@ -1,4 +1,5 @@
 // What a player can type.
+import ./lobby { away_minutes }
 import ./picture
 import ./round { turn_minutes }
 import ./scatter { BirdCount }
@@ -37,6 +38,8 @@ pub const help_text = """
     join 3       go into room 3
     join 3 CODE  go into private room 3
     leave        leave your room
+    NAME KEY     cut off? Connect again and give this as your name, to carry on
+                 where you were. A seat in a game is kept for {away_minutes} minutes
     help         show this list
     quit         disconnect
   """

@@ -11,6 +11,7 @@ import ./scatter { BirdCount }
 
 const max_outbox_size = 64 << 10  // A player who falls further behind than this is disconnected.
 const max_rooms_listed = 20
+pub const away_minutes = 5
 const return_limit = rate_limit.WindowLimit { n: 10, per: 1m }
 pub const output_added = tasks.Notify.new()
 
@@ -21,8 +22,8 @@ pub data Outbox { text: Text = "", is_last: Bool = false }
 // sessions have the same number, so an old one can't act for the name's next owner either.
 pub type Session { pub readonly name: Text, number: Size }
 
-// A player who has quit keeps their name only until they've been told goodbye.
-type Status = connected | quitting
+// A player who's away has no connection. One who has quit stays only to be told goodbye.
+type Status = connected | away(since: MonotonicTime) | quitting
 
 data Player {
   id: Size,  // the number of their first session
@@ -32,6 +33,10 @@ data Player {
   outbox: Outbox = Outbox {},
   room: Size? = none,
   returns: rate_limit.Window = rate_limit.Window.new(),
+}
+
+fn Player.is_gone_too_long(self, now: MonotonicTime) -> Bool {
+  @status is :away(since) and now - since >= 1m * away_minutes
 }
 
 pub shared port Shared = SharedState<Lobby>
@@ -84,7 +89,14 @@ pub fn Lobby.come_back(edit self, edit tx: Tx, name: Str, given: Str) -> Session
 
   session = @open_session(name)
   edit player = @players.at_to_edit(name)
-  player = Player { ..player, session: session.number, outbox: Outbox {}, returns }
+  was_away = player.status is :away(_)
+  player = Player {
+    ..player,
+    session: session.number,
+    status: :connected,
+    outbox: Outbox {},
+    returns,
+  }
 
   // This also wakes the old connection, which finds that it has been replaced.
   @tell(edit tx, name, "Welcome back, {name}.")
@@ -92,6 +104,7 @@ pub fn Lobby.come_back(edit self, edit tx: Tx, name: Str, given: Str) -> Session
     @tell_room(edit tx, name, number)
     var notices = List<Notice>()
     @rooms.at(number).catch_up(edit notices, @member(name))
+    if was_away { @rooms.at(number).announce(edit notices, name, "is back.") }
     @deliver(edit tx, notices)
   }
 
@@ -104,7 +117,9 @@ fn Lobby.open_session(edit self, name: Str) -> Session {
 }
 
 fn Lobby.is_current(self, session: Session) -> Bool {
-  @players.get(session.name)?.session == session.number
+  @players.get(session.name) is some(player)
+    and player.session == session.number
+    and player.status is not :away(_)
 }
 
 fn Lobby.tell_key(edit self, edit tx: Tx, name: Str) {
@@ -113,7 +128,26 @@ fn Lobby.tell_key(edit self, edit tx: Tx, name: Str) {
 
 // Called when a connection ends, for whatever reason.
 pub fn Lobby.hang_up(edit self, edit tx: Tx, session: Session) {
-  if @is_current(session) { @depart(edit tx, session.name) }
+  if not @is_current(session) { return }
+  player = @players.at(session.name)
+  if player.status is :connected
+      and player.room is some(number)
+      and @rooms.at(number).is_playing() {
+    @keep_seat(edit tx, session.name, number)
+  } else {
+    @depart(edit tx, session.name)
+  }
+}
+
+// The room isn't changed at all, so its game and its turn clock go on as if the player were there.
+fn Lobby.keep_seat(edit self, edit tx: Tx, name: Str, number: Size) {
+  edit player = @players.at_to_edit(name)
+  player.status = :away(Clock.monotonic())
+  player.outbox = Outbox {}
+  var notices = List<Notice>()
+  @rooms.at(number)
+    .announce(edit notices, name, "is cut off. The seat is kept for {away_minutes} minutes.")
+  @deliver(edit tx, notices)
 }
 
 fn Lobby.depart(edit self, edit tx: Tx, name: Str) {
@@ -250,20 +284,46 @@ fn Lobby.start_game(edit self, edit tx: Tx, number: Size, birds: BirdCount?) fai
   }
 }
 
-// Runs until it's canceled, and finishes each turn whose time is up.
-pub fn watch_turn_clocks() {
+// Runs until it's canceled.
+pub fn watch_clocks() {
   while tasks.sleep(1s) is :woke {
     now = Clock.monotonic()
-    overdue =
-      shared_state.read(Shared, state => state.rooms.keys_where((_, it) => it.is_overdue(now)))
-    for number in overdue {
-      tasks.isolated(() => {
-        shared_state.change(Shared, (state, tx) => state.finish_overdue_turn(edit tx, number, now))
-      }) catch why {
-        Log.line("couldn't finish a turn in room {number}: {why}")
-      }
+
+    // Turns come first, or the computer could be handed an overdue turn along with a seat.
+    finish_overdue_turns(now)
+    give_up_on_absentees(now)
+  }
+}
+
+fn finish_overdue_turns(now: MonotonicTime) {
+  overdue =
+    shared_state.read(Shared, state => state.rooms.keys_where((_, it) => it.is_overdue(now)))
+  for number in overdue {
+    tasks.isolated(() => {
+      shared_state.change(Shared, (state, tx) => state.finish_overdue_turn(edit tx, number, now))
+    }) catch why {
+      Log.line("couldn't finish a turn in room {number}: {why}")
     }
   }
+}
+
+fn give_up_on_absentees(now: MonotonicTime) {
+  gone = shared_state.read(
+    Shared,
+    state => state.players.keys_where((_, it) => it.is_gone_too_long(now)),
+  )
+  for name in gone {
+    tasks.isolated(() => {
+      shared_state.change(Shared, (state, tx) => state.give_up_on(edit tx, name, now))
+    }) catch why {
+      Log.line("couldn't free the name {name}: {why}")
+    }
+  }
+}
+
+// The player may have come back, or left, since their time was found to be up.
+fn Lobby.give_up_on(edit self, edit tx: Tx, name: Str, now: MonotonicTime) {
+  if @players.get(name) is some(player) and player.is_gone_too_long(now) { @depart(edit tx, name) }
 }
 
 // The player may have moved, or the room closed, since the turn was found to be overdue.
@@ -297,8 +357,9 @@ fn Lobby.deliver(edit self, edit tx: Tx, notices: [Notice]) {
 
 // Queues one or more lines for a player. It never waits, so a slow reader delays nobody else.
 fn Lobby.tell(edit self, edit tx: Tx, name: Str, lines: Str) {
-  edit outbox = @players.at_to_edit(name).outbox
-  if outbox.is_last { return }
+  edit player = @players.at_to_edit(name)
+  if player.status is :away(_) or player.outbox.is_last { return }
+  edit outbox = player.outbox
   outbox.is_last = outbox.text.size + lines.size > max_outbox_size
   outbox.text.add(if outbox.is_last { "You fell too far behind. Goodbye.\n" } else { "{lines}\n" })
   tx.wake_all(output_added.derive_from_text(name))

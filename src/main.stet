@@ -31,7 +31,7 @@ fn main() {
       port => Console.line("listening on {address.line_with_port(port)}"),
       connection => talk.handle_connection(edit connection),
       talk.send_goodbye,
-      background: lobby.watch_turn_clocks,
+      background: lobby.watch_clocks,
     )
     if not has_listened { tasks.quit(1) }
   }

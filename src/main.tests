@@ -121,6 +121,7 @@ test "the help and the rules fit in 80 columns" with scenarios {
     expect reply.contains("a turn may take 3 minutes")
     expect reply.contains("When time runs out, the rest of that turn is played at random.")
     expect reply.contains("\n  new private ") and reply.contains("\n  join 3 CODE ")
+    expect reply.contains("\n  NAME KEY ") and reply.contains(" is kept for 5 minutes\n")
     expect reply.lines().all(line => line.size < 80)
   })
 }
@@ -248,11 +249,23 @@ test "when two players claim one crossing at once, it's decided once" with scena
   })
 }
 
-test "the computer takes over from a player who quits or is cut off" with scenarios {
+fn cut_off(name: Str) -> Text { "{name} is cut off. The seat is kept for 5 minutes.\n" }
+
+test "the computer takes over from a player who quits, or is cut off for five minutes"
+    with scenarios {
   with_server(() => {
     (first, second) = start_pair()
     (leaver, stayer) = each((first, second), (second, first))
-    if each(true, false) { close(leaver) } else { _ = send(leaver, "quit\n") }
+    if each(true, false) {
+      close(leaver)
+      expect receive(stayer) == cut_off(leaver)
+      wait(298s)
+      expect receive(stayer).starts_with("{first} is out of time")
+      wait(3s)
+    } else {
+      _ = send(leaver, "quit\n")
+    }
+
     expect receive(stayer)
       .starts_with("{leaver} has left.\nrobo-for-{leaver} takes over the seat.\n")
 
@@ -300,7 +313,7 @@ test "another player's lines, or leaving, don't give the slow player more time" 
     [first, second, third] = order.split_text(", ").list() else panic("not three birds")
     wait(2m)
     _ = send(second, "1 O\nlook\nstart\n")
-    close(third)
+    if each(true, false) { close(third) } else { _ = send(third, "quit\n") }
     wait(55s)
     expect not receive(second).contains("out of time")
 
@@ -339,7 +352,9 @@ test "a player who stops reading can't keep the other from finishing" with scena
 
     // The listener gives up on a write after a minute.
     wait(61s)
-    expect receive(first).starts_with("{second} has left.\n")
+    expect receive(first) == cut_off(second)
+    wait(5m)
+    expect receive(first).contains("\n{second} has left.\n")
     expect take_turns(first).contains("The wind shakes the nest")
   })
 }
@@ -614,6 +629,7 @@ test "whoever takes a departed member's name is a stranger to the private room" 
     code = open_private("ann", 1)
     _ = send("bob", "join 1 {code}\nstart\n")
     close("ann")
+    wait(301s)
     expect send("eve", "ann\njoin 1\n").ends_with("disconnect\nThere's no room 1.\n")
     expect take_turns("bob").contains("The wind shakes the nest")
     expect receive("eve") == ""
@@ -784,5 +800,224 @@ test "coming back isn't one of a room's 30 joins, and works when they're used up
     expect sign_in("second", "ann {key}") == "Welcome back, ann.\nYou're in room 1: ann.\n"
     expect send("bob", "join 1\nleave\n".repeat(30)).count("You're in room 1") == 29
     expect sign_in("third", "ann {key}") == "Welcome back, ann.\nYou're in room 1: ann.\n"
+  })
+}
+
+// Makes the move that the prompt suggests.
+fn move_once(connection: Str) -> Text {
+  example = send(connection, "look\n").cut_text("For example: ").1 else panic("not their turn")
+  send(connection, example)
+}
+
+fn moves_in(heard: Str) -> Text {
+  heard.lines().filter(line => line.contains(" puts ")).map(line => "{line}\n").join("")
+}
+
+test "a player who's cut off keeps their name, and comes back to the same seat and loops"
+    with scenarios {
+  with_server(() => {
+    (first, second) = start_pair_with_keys()
+    var heard = ""
+    for mover in [first, second, second, first] {
+      reply = move_once(mover.name)
+      heard += if mover == second { reply } else { receive(second.name) }
+      _ = receive(first.name)
+    }
+
+    board = send(first.name, "look\n")
+    expect board.contains("\nYour turn, with 1 crossing to decide.") and heard.count(" puts ") == 4
+    close(first.name)
+    expect receive(second.name) == cut_off(first.name)
+
+    expect sign_in("new", first.name) == "That name is taken. What's another?\n"
+    expect send("new", "{first.name} {first.key}\n".upper_ascii())
+      == first.welcome() + moves_in(heard) + board
+    expect receive(second.name) == "{first.name} is back.\n"
+    expect move_once("new").starts_with("{first.name} puts ")
+  })
+}
+
+test "wrong keys change nothing, tell nobody and don't lock the player out" with scenarios {
+  with_server(() => {
+    (first, second) = start_pair_with_keys()
+    close(first.name)
+    expect receive(second.name) == cut_off(first.name)
+
+    near_miss = first.key[..9] + if first.key.ends_with("x") { "y" } else { "x" }
+    expect sign_in("eve", "{first.name} {second.key}") == misfit
+    expect send("eve", "{first.name} {near_miss}\nzed {first.key}\n") == misfit.repeat(2)
+    expect send("eve", "mary ann\n") == "A name is 1 to 16 letters or digits. What's yours?\n"
+    guesses = List.filled_by(100, i => "{first.name} {i.zero_pad(10)}\n").join("")
+    expect send("eve", guesses) == misfit.repeat(100)
+    expect receive(second.name) == ""
+    expect first.come_back("new").starts_with(first.welcome())
+  })
+}
+
+// Waits until this long after `start`.
+fn wait_until(start: scenarios.Checkpoint, time: Duration) {
+  wait(time - 1ms * (checkpoint().at - start.at))
+}
+
+fn out_of_time(name: Str) -> Text {
+  "{name} is out of time, so the rest of the turn is played at random.\n"
+}
+
+test "dropping and coming back gives no more time for a turn" with scenarios {
+  with_server(() => {
+    (first, second) = start_pair_with_keys()
+    _ = move_once(first.name)
+    start = checkpoint()
+    wait(1m)
+    if each(true, false) { close(second.name) }
+    wait_until(start, 150s)
+    expect second.come_back("new").starts_with(second.welcome())
+    _ = receive(first.name)
+    wait_until(start, 177s)
+    expect receive("new") == "" and receive(first.name) == ""
+    wait_until(start, 181s)
+    for connection in ["new", first.name] {
+      heard = receive(connection)
+      expect heard.starts_with(out_of_time(second.name)) and heard.count(" puts ") == 2
+    }
+  })
+}
+
+test "an away player's turns run out, and after five minutes they leave and lose the key"
+    with scenarios {
+  with_server(() => {
+    (first, second) = start_pair_with_keys()
+    _ = move_once(first.name)
+    start = checkpoint()
+    wait(10s)
+    close(second.name)
+    expect receive(first.name) == cut_off(second.name)
+    wait_until(start, 181s)
+    heard = receive(first.name)
+    expect heard.starts_with(out_of_time(second.name)) and heard.count("\n{second.name} puts ") == 2
+    wait_until(start, 185s)
+    _ = take_turns(first.name)
+    wait_until(start, 308s)
+    expect receive(first.name) == ""
+
+    wait_until(start, 311s)
+    robo = "robo-for-{second.name}"
+    news = receive(first.name)
+    expect news.starts_with("{second.name} has left.\n{robo} takes over the seat.\n")
+    expect news.count("\n{robo} puts ") == 2
+    expect second.come_back("new") == misfit
+    expect arrive_for_key(second.name) != second.key
+  })
+}
+
+test "a turn that runs out along with the five minutes is still played at random" with scenarios {
+  with_server(() => {
+    (first, second) = start_pair_with_keys()
+
+    // The second player's turn begins two minutes, less a moment, after the drop.
+    start = checkpoint()
+    close(second.name)
+    wait_until(start, 2m - 1ms)
+    _ = send(first.name, "1 O\n")
+    wait(182s)
+    heard = receive(first.name)
+    expect heard.starts_with(out_of_time(second.name)) and heard.count("\n{second.name} puts ") == 2
+    expect heard.contains("{second.name} has left.\n") and heard.count(" puts ") == 2
+  })
+}
+
+test "a lone player comes back to the same nest, and each drop gets five minutes" with scenarios {
+  with_server(() => {
+    ann = Seated { name: "ann", key: arrive_for_key("ann") }
+    opening = send("ann", "start\n")
+    board = send("ann", "look\n")
+    for _ in 0..2 {
+      close("ann")
+      wait(4m)
+      expect ann.come_back("ann")
+        == "Welcome back, ann.\nYou're in room 1: ann.\n{moves_in(opening)}{board}"
+    }
+
+    expect send("ann", "quit\n") == "Goodbye.\n"
+    expect ann.come_back("new") == misfit
+  })
+}
+
+test "a player who's cut off outside a game leaves at once" with scenarios {
+  with_server(() => {
+    for name in ["bob", "cy"] { arrive(name) }
+    _ = send("bob", "new\n")
+    _ = send("cy", "join 1\n")
+    _ = receive("bob")
+    close("cy")
+    expect receive("bob") == "cy has left.\n"
+    arrive("cy")
+  })
+}
+
+test "a lone player who's disconnected for silence is away too" with scenarios {
+  with_server(() => {
+    key = arrive_for_key("ann")
+    _ = send("ann", "start\n")
+    wait(31m)
+    expect receive("ann") == "You've been silent for too long. Goodbye.\n"
+    expect sign_in("new", "ann {key}").contains("Your secret loops")
+  })
+}
+
+test "a game goes on with everyone away, and its room closes when their time is up" with scenarios {
+  with_server(() => {
+    (first, second) = start_pair_with_keys()
+    for name in ["ann", "bob"] { close(name) }
+    wait(4m)
+    expect second.come_back("new").starts_with("{second.welcome()}{first.name} puts ")
+    close("new")
+    wait(301s)
+    for name in ["ann", "bob"] { arrive(name) }
+    expect send("ann", "list\n") == "No room has a free seat. Type new to open one.\n"
+  })
+}
+
+test "coming back too often holds up only that player, and only for a minute" with scenarios {
+  with_server(() => {
+    (first, second) = start_pair_with_keys()
+    for _ in 0..10 {
+      close(first.name)
+      expect first.come_back(first.name).starts_with(first.welcome())
+    }
+
+    close(first.name)
+    expect receive(second.name)
+      == "{cut_off(first.name)}{first.name} is back.\n".repeat(10) + cut_off(first.name)
+    expect first.come_back("new") == too_often
+    expect receive(second.name) == ""
+
+    close(second.name)
+    expect second.come_back(second.name).starts_with(second.welcome())
+    wait(1m)
+    expect first.come_back("later").starts_with(first.welcome())
+  })
+}
+
+test "when a key and the end of the five minutes coincide, the player is either back or gone"
+    with scenarios {
+  with_server(() => {
+    (first, second) = start_pair_with_keys()
+    close(first.name)
+    wait(298s)
+    _ = receive(second.name)
+    _ = receive("new")
+    answer = simulate(only: [], () => {
+      _ = tasks.sleep(250ms * Sim.below(12))
+      send("new", "{first.name} {first.key}\n")
+    })
+
+    wait(5s)
+    if answer == misfit {
+      expect receive(second.name).starts_with("{first.name} has left.\n")
+    } else {
+      expect answer.starts_with(first.welcome())
+      expect receive(second.name) == "{first.name} is back.\n"
+    }
   })
 }

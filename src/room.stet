@@ -58,8 +58,15 @@ pub fn Room.names(self) -> List<Text> { @members.map(member => member.name) }
 
 pub fn Room.is_empty(self) -> Bool { @members.is_empty() }
 
-fn Room.tell_all(self, edit notices: List<Notice>, text: Str) {
-  for member in @members { notices.push(Notice { to: member.name, text }) }
+pub fn Room.is_playing(self) -> Bool { @round is not none }
+
+// Tells the other members what has become of this one.
+pub fn Room.announce(self, edit notices: List<Notice>, name: Str, news: Str) {
+  for member in @members {
+    if member.name != name {
+      notices.push(Notice { to: member.name, text: "{name} {news}" })
+    }
+  }
 }
 
 pub fn Room.has_free_seat(self) -> Bool { @round is none and @members.size < max_birds }
@@ -74,13 +81,13 @@ pub fn Room.join(edit self, edit notices: List<Notice>, member: Member) fails Re
     fail Rejected { message: "That room has had too many visitors. Try again in a minute." }
   }
 
-  @tell_all(edit notices, "{member.name} has joined.")
+  @announce(edit notices, member.name, "has joined.")
   @members.push(member)
 }
 
 pub fn Room.leave(edit self, edit notices: List<Notice>, name: Str) {
   @members.retain(member => member.name != name)
-  @tell_all(edit notices, "{name} has left.")
+  @announce(edit notices, name, "has left.")
   if edit @round is some(current) { current.replace_player(edit notices, name) }
   clear_if_over(edit @round, edit @last_ending, @members)
 }
