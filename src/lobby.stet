@@ -277,6 +277,14 @@ fn Lobby.leave_room(edit self, edit tx: Tx, name: Str, number: Size) {
 }
 
 fn Lobby.start_game(edit self, edit tx: Tx, number: Size, birds: BirdCount?) fails Rejected {
+  // Those who are away leave first. If the start is then refused, that's dropped with the draft.
+  // During a game they must stay, since their leaving could end it and let the start through.
+  if not @rooms.at(number).is_playing() {
+    for name in @rooms.at(number).names() {
+      if @players.at(name).status is :away(_) { @depart(edit tx, name) }
+    }
+  }
+
   @change_room(edit tx, number, (place, notices) => place.start(edit notices, birds))
   for name in @rooms.at(number).names() {
     @tell_key(edit tx, name)

@@ -404,3 +404,37 @@ test "between games, the last ending is repeated just to those who had a seat wh
   next_ending = state.stall_to_the_end("p0")
   expect state.bring_back("p2") == "Welcome back, p2.\n{place}{next_ending}"
 }
+
+fn Lobby.cut_off(edit self, name: Str) {
+  var tx = Tx.for_test()
+  @hang_up(edit tx, @session_of(name))
+}
+
+test "a start during a game doesn't put out an away player, even one who has the last move" {
+  var state = lobby_in_play(2)
+  for _ in 0..12 { state.act("p0", :stall) }
+  is_p0_to_move = state.type_line("p0", "look").contains("Your turn, with 1 crossing")
+  (absent, other) = if is_p0_to_move { ("p0", "p1") } else { ("p1", "p0") }
+  state.cut_off(absent)
+  expect state.answer(other, "start") == "The game has already started.\n"
+  expect state.bring_back(absent).contains("Your turn, with 1 crossing")
+}
+
+test "a player who's away when the game ends is kept until five minutes after the drop" {
+  var state = lobby_in_play(2), tx = Tx.for_test()
+  state.cut_off("p1")
+  _ = state.stall_to_the_end("p0")
+  state.give_up_on(edit tx, "p1", Clock.monotonic() + 299s)
+  expect state.type_line("p0", "list") == "Room 1: p0, p1\n"
+  state.give_up_on(edit tx, "p1", Clock.monotonic() + 300s)
+  expect state.drain("p0").text == "p1 has left.\n" and not state.players.has("p1")
+}
+
+test "a start with nobody else present is a game against the computer" {
+  var state = lobby_in_play(4)
+  for name in ["p0", "p1", "p3"] { state.cut_off(name) }
+  _ = state.stall_to_the_end("p2")
+  opening = state.type_line("p2", "start")
+  expect opening.starts_with("p0 has left.\np1 has left.\np3 has left.\n\nThe grass is scattered.")
+  expect opening.contains("robo-1") and not opening.contains("robo-2")
+}

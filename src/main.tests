@@ -1021,3 +1021,49 @@ test "when a key and the end of the five minutes coincide, the player is either 
     }
   })
 }
+
+// Plays games of four until the last move of one is bob's, and stops just before it. Ann's key is
+// returned.
+fn reach_bobs_last_move(names: [Text]) -> Text {
+  keys = names.map(name => arrive_for_key(name))
+  for name in names {
+    _ = send(name, if name == "ann" { "new\n" } else { "join 1\n" })
+  }
+
+  loop {
+    order = send("ann", "start\n").cut_text("Order of turns: ").1?.cut('.').0 else panic("no order")
+    seats = order.split_text(", ").list()
+    for turn in 0..20 { _ = take_turns(seats[turn % 4]) }
+    if seats[0] == "bob" { return keys[0] }
+    _ = take_turns(seats[0])
+  }
+}
+
+test "a player who's away at the end gets the ending, unless another game has started"
+    with scenarios {
+  with_server(() => {
+    names: List<Text> = ["ann", "bob", "cy", "di"]
+    ann = Seated { name: "ann", key: reach_bobs_last_move(names) }
+    close("ann")
+    expect receive("bob").ends_with(cut_off("ann"))
+    ending = move_once("bob").cut('\n').1 else panic("no ending")
+    expect ending.starts_with("\nEvery crossing is decided.")
+    for name in ["cy", "di"] { expect receive(name).ends_with(ending) }
+    expect send("bob", "start 2\n") == "There are 3 players here.\n"
+    expect receive("cy") == ""
+
+    if each(true, false) {
+      expect ann.come_back("new")
+        == "Welcome back, ann.\nYou're in room 1: ann, bob, cy, di.\n{ending}"
+      expect receive("cy") == "ann is back.\n"
+    } else {
+      for opening in [send("bob", "start\n"), receive("cy"), receive("di")] {
+        order = opening.strip_prefix("ann has left.\n\nThe grass is scattered. Order of turns: ")
+          else panic("ann didn't leave first")
+        expect order.cut('.').0.split_text(", ").map(name => "{name}").sorted() == names[1..]
+      }
+
+      expect ann.come_back("new") == misfit
+    }
+  })
+}
