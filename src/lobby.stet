@@ -11,6 +11,7 @@ import ./scatter { BirdCount }
 
 const max_outbox_size = 64 << 10  // A player who falls further behind than this is disconnected.
 const max_rooms_listed = 20
+const max_away = 10_000
 pub const away_minutes = 5
 const return_limit = rate_limit.WindowLimit { n: 10, per: 1m }
 pub const output_added = tasks.Notify.new()
@@ -41,13 +42,14 @@ fn Player.is_gone_too_long(self, now: MonotonicTime) -> Bool {
 
 pub shared port Shared = SharedState<Lobby>
 
-// A room is removed with its last member, so the listener's limit on connections bounds both
-// tables.
+// A room is removed with its last member, so `max_away` and the listener's limit on connections
+// bound both tables.
 pub type Lobby {
   players: Table<Text, Player> = Table(),
   rooms: Table<Size, Room> = Table(),
   rooms_opened: Size = 0,
   sessions_opened: Size = 0,
+  away_count: Size = 0,
 }
   // A new room never takes the place of another.
   claim every number: Size {
@@ -98,6 +100,8 @@ pub fn Lobby.come_back(edit self, edit tx: Tx, name: Str, given: Str) -> Session
     returns,
   }
 
+  if was_away { @away_count -= 1 }
+
   // This also wakes the old connection, which finds that it has been replaced.
   @tell(edit tx, name, "Welcome back, {name}.")
   if @players.at(name).room is some(number) {
@@ -132,7 +136,8 @@ pub fn Lobby.hang_up(edit self, edit tx: Tx, session: Session) {
   player = @players.at(session.name)
   if player.status is :connected
       and player.room is some(number)
-      and @rooms.at(number).is_playing() {
+      and @rooms.at(number).is_playing()
+      and @away_count < max_away {
     @keep_seat(edit tx, session.name, number)
   } else {
     @depart(edit tx, session.name)
@@ -141,6 +146,7 @@ pub fn Lobby.hang_up(edit self, edit tx: Tx, session: Session) {
 
 // The room isn't changed at all, so its game and its turn clock go on as if the player were there.
 fn Lobby.keep_seat(edit self, edit tx: Tx, name: Str, number: Size) {
+  @away_count += 1
   edit player = @players.at_to_edit(name)
   player.status = :away(Clock.monotonic())
   player.outbox = Outbox {}
@@ -152,6 +158,7 @@ fn Lobby.keep_seat(edit self, edit tx: Tx, name: Str, number: Size) {
 
 fn Lobby.depart(edit self, edit tx: Tx, name: Str) {
   if @players.at(name).room is some(number) { @leave_room(edit tx, name, number) }
+  if @players.at(name).status is :away(_) { @away_count -= 1 }
   @players.remove(name)
 }
 

@@ -438,3 +438,122 @@ test "a start with nobody else present is a game against the computer" {
   expect opening.starts_with("p0 has left.\np1 has left.\np3 has left.\n\nThe grass is scattered.")
   expect opening.contains("robo-1") and not opening.contains("robo-2")
 }
+
+test "with 10,000 players away, a drop is a departure, until one of them comes back or leaves" {
+  var state = lobby_in_play(4), tx = Tx.for_test()
+  state.away_count = 9_999
+  for name in ["p1", "p2"] { state.cut_off(name) }
+  expect state.drain("p0").text.starts_with(
+    "p1 is cut off. The seat is kept for 5 minutes.\np2 has left.\nrobo-for-p2 takes over"
+  )
+  expect not state.players.has("p2")
+
+  if each(true, false) {
+    _ = state.bring_back("p1")
+  } else {
+    state.give_up_on(edit tx, "p1", Clock.monotonic() + 5m)
+  }
+
+  state.cut_off("p3")
+  expect state.drain("p0").text.ends_with("p3 is cut off. The seat is kept for 5 minutes.\n")
+}
+
+// p0 reads nothing, and no time passes.
+test "however fast the others drop and come back, they can't make a player fall too far behind" {
+  var state = lobby_in_play(4), tx = Tx.for_test()
+  for _ in 0..1000 {
+    for name in ["p1", "p2", "p3"] {
+      state.cut_off(name)
+      _ = state.come_back(edit tx, name, state.key_of(name)) catch _ { continue }
+    }
+  }
+
+  outbox = state.drain("p0")
+  expect not outbox.is_last and outbox.text.count(" is back.") == 30
+}
+
+type Mishap = drop | give_key_of(Who) | time_up | finish_game | quit | other(Action)
+
+fn Lobby.is_away(self, name: Str) -> Bool { @players.at(name).status is :away(_) }
+
+// The player's board, even if they're away. It's empty if they aren't in a game.
+fn Lobby.board_kept_for(self, name: Str) -> List<Notice> {
+  var notices = List<Notice>()
+  number = @players.at(name).room else return []
+  @rooms.at(number).look(edit notices, name) catch _ { return [] }
+  notices
+}
+
+// Whoever's name is freed is replaced at once by someone new.
+fn Lobby.undergo(edit self, name: Str, mishap: Mishap) {
+  var tx = Tx.for_test()
+  match mishap {
+    :drop => @cut_off(name)
+    :give_key_of(owner) => {
+      may_return = @players.at(name).returns.remaining(return_limit, Clock.monotonic()) > 0
+      is_back = {
+        _ = @come_back(edit tx, name, @key_of(owner.name))
+        true
+      } catch _ {
+        false
+      }
+
+      expect is_back == (owner.name == name and may_return)
+    }
+    :time_up => @give_up_on(edit tx, name, Clock.monotonic() + 5m)
+    :finish_game => {
+      for _ in 0..21 { @act(name, :stall) }
+    }
+    :quit if not @is_away(name) => {
+      @try_line(name, "quit")
+      @cut_off(name)
+      expect not @players.has(name)
+    }
+    :other(action) if not @is_away(name) => @act(name, action)
+    :quit | :other(_) => {}
+  }
+
+  for who in Who.all {
+    if not @players.has(who.name) { _ = @arrive(edit tx, who.name) }
+  }
+}
+
+// Three players begin in one game, and a fourth in another.
+test "whoever drops or comes back, rooms and counts stay right, and keys stay secret" (
+  steps: List<(Who, Mishap)>,
+) {
+  var state = Lobby {}, tx = Tx.for_test()
+  for who in Who.all { _ = state.arrive(edit tx, who.name) }
+  for (name, line) in [("ann", "new"), ("bob", "join 1"), ("cy", "join 1"), ("ann", "start")] {
+    _ = state.type_line(name, line)
+  }
+
+  _ = state.type_line("dee", "start")
+  for (who, mishap) in steps {
+    was = copy state
+    state.undergo(who.name, mishap)
+    expect state.away_count == state.players.count((_, it) => it.status is :away(_))
+    for other in Who.all {
+      (name, player) = (other.name, state.players.at(other.name))
+      listing = state.rooms.keys_where((_, found) => found.names().has(name))
+      expect listing.size <= 1 and listing.first() == player.room
+      if state.is_away(name) {
+        expect player.room is not none and player.outbox == Outbox {}
+      }
+
+      key = state.key_of(name)
+      expect not state.players.any((owner, it) => owner != name and it.outbox.text.contains(key))
+
+      // Nothing that another player does takes the place of one who's connected.
+      if other != who and not was.is_away(name) {
+        expect state.is_current(was.session_of(name)) and key == was.key_of(name)
+      }
+
+      if mishap is :drop | :give_key_of(_) {
+        expect state.board_kept_for(name) == was.board_kept_for(name)
+      }
+    }
+
+    for name in state.players.keys() { _ = state.drain(name) }
+  }
+}
