@@ -299,46 +299,51 @@ fn Lobby.start_game(edit self, edit tx: Tx, number: Size, birds: BirdCount?) fai
   }
 }
 
-// Runs until it's canceled.
-pub fn watch_clocks() {
+// Runs until it's canceled. The two run apart, so that a crowd whose time away is up at once can't
+// make anyone's turn longer.
+pub fn watch_clocks() { _ = tasks.all(watch_turn_clocks, watch_absences) }
+
+// Finishes each turn whose time is up.
+fn watch_turn_clocks() {
   while tasks.sleep(1s) is :woke {
     now = Clock.monotonic()
-
-    // Turns come first, or the computer could be handed an overdue turn along with a seat.
-    finish_overdue_turns(now)
-    give_up_on_absentees(now)
-  }
-}
-
-fn finish_overdue_turns(now: MonotonicTime) {
-  overdue =
-    shared_state.read(Shared, state => state.rooms.keys_where((_, it) => it.is_overdue(now)))
-  for number in overdue {
-    tasks.isolated(() => {
-      shared_state.change(Shared, (state, tx) => state.finish_overdue_turn(edit tx, number, now))
-    }) catch why {
-      Log.line("couldn't finish a turn in room {number}: {why}")
+    overdue =
+      shared_state.read(Shared, state => state.rooms.keys_where((_, it) => it.is_overdue(now)))
+    for number in overdue {
+      tasks.isolated(() => {
+        shared_state.change(Shared, (state, tx) => state.finish_overdue_turn(edit tx, number, now))
+      }) catch why {
+        Log.line("couldn't finish a turn in room {number}: {why}")
+      }
     }
   }
 }
 
-fn give_up_on_absentees(now: MonotonicTime) {
-  gone = shared_state.read(
-    Shared,
-    state => state.players.keys_where((_, it) => it.is_gone_too_long(now)),
-  )
-  for name in gone {
-    tasks.isolated(() => {
-      shared_state.change(Shared, (state, tx) => state.give_up_on(edit tx, name, now))
-    }) catch why {
-      Log.line("couldn't free the name {name}: {why}")
+// Frees the name and the seat of each player who has been away too long.
+fn watch_absences() {
+  while tasks.sleep(1s) is :woke {
+    now = Clock.monotonic()
+    gone = shared_state.read(
+      Shared,
+      state => state.players.keys_where((_, it) => it.is_gone_too_long(now)),
+    )
+    for name in gone {
+      tasks.isolated(() => {
+        shared_state.change(Shared, (state, tx) => state.give_up_on(edit tx, name, now))
+      }) catch why {
+        Log.line("couldn't free the name {name}: {why}")
+      }
     }
   }
 }
 
 // The player may have come back, or left, since their time was found to be up.
 fn Lobby.give_up_on(edit self, edit tx: Tx, name: Str, now: MonotonicTime) {
-  if @players.get(name) is some(player) and player.is_gone_too_long(now) { @depart(edit tx, name) }
+  if not (@players.get(name) is some(player) and player.is_gone_too_long(now)) { return }
+
+  // Otherwise the computer could be handed an overdue turn along with the seat.
+  if @players.at(name).room is some(number) { @finish_overdue_turn(edit tx, number, now) }
+  @depart(edit tx, name)
 }
 
 // The player may have moved, or the room closed, since the turn was found to be overdue.

@@ -557,3 +557,15 @@ test "whoever drops or comes back, rooms and counts stay right, and keys stay se
     for name in state.players.keys() { _ = state.drain(name) }
   }
 }
+
+test "a turn that's overdue when its player is given up on isn't left to the computer" {
+  var state = lobby_in_play(2), tx = Tx.for_test()
+  is_p0_to_move = state.type_line("p0", "look").contains("Your turn")
+  (absent, other) = if is_p0_to_move { ("p0", "p1") } else { ("p1", "p0") }
+  state.cut_off(absent)
+  _ = state.drain(other)
+  state.give_up_on(edit tx, absent, Clock.monotonic() + 5m)
+  heard = state.drain(other).text
+  expect heard.starts_with("{absent} is out of time") and heard.count(" puts ") == 1
+  expect heard.ends_with("{absent} has left.\nrobo-for-{absent} takes over the seat.\n")
+}

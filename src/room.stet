@@ -88,6 +88,9 @@ pub fn Room.join(edit self, edit notices: List<Notice>, member: Member) fails Re
 pub fn Room.leave(edit self, edit notices: List<Notice>, name: Str) {
   @members.retain(member => member.name != name)
   @announce(edit notices, name, "has left.")
+
+  // A game that nobody would see isn't played out, since thousands of them may be left at once.
+  if @members.is_empty() { @round = none }
   if edit @round is some(current) { current.replace_player(edit notices, name) }
   clear_if_over(edit @round, edit @last_ending, @members)
 }
