@@ -1,5 +1,6 @@
 // Checks the built server for what a simulation can't show: real sockets, speed and load. A hundred
 // rooms play the largest game at once, with one to four players in each. A third are private.
+// Halfway through, every player comes back on a new connection.
 //
 // It starts with the program's path in PROGRAM and a free port in PORT.
 import exec
@@ -48,7 +49,15 @@ fn play_room(port: net.Port, room: Int, player_count: Size) {
 
   players[0].send("start 4\n")
   players[0].flush()
-  tasks.each(edit players, (_, player) => play_to_the_end(edit player))
+  tasks.each(edit players, (_, player) => {
+    name_and_key = read_after(edit player, "as your name: ")
+    play_halfway(edit player)
+    socket = net.connect("127.0.0.1", port)
+    var returned = listener.wrap_outgoing(socket.id(), 30s)
+    returned.send("{name_and_key}\n")
+    play_to_the_end(edit returned)
+    _ = read_after(edit player, "You've connected from somewhere else.")
+  })
 }
 
 // Reads up to the first line that has `marker`, and returns the rest of that line.
@@ -56,6 +65,15 @@ fn read_after(edit player: Connection, marker: Str) -> Text {
   loop {
     line = player.read_line(256).utf8_lossy()
     if line.cut_text(marker).1 is some(rest) { return rest }
+  }
+}
+
+fn play_halfway(edit player: Connection) {
+  var moves = 0
+  while moves < 20 {
+    line = player.read_line(256).utf8_lossy()
+    if line.contains(" puts ") { moves += 1 }
+    if line.cut_text("For example: ").1 is some(move) { player.send("{move}\n") }
   }
 }
 
