@@ -5,9 +5,19 @@ import ./room
 
 pub type PlayerKey { text: Text }
 
-pub fn PlayerKey.new() -> PlayerKey { PlayerKey { text: room.fresh_code() } }
+pub spec fn text_of(key: PlayerKey) -> Text { key.text }
 
-pub fn PlayerKey.fits(self, given: Str) -> Bool { sha256.constant_time_eq(given, @text) }
+pub fn PlayerKey.new() -> PlayerKey {
+  claim last room.fresh_code returned code and text_of(result) == code
+
+  PlayerKey { text: room.fresh_code() }
+}
+
+pub fn PlayerKey.fits(self, given: Str) -> Bool {
+  claim result == (given == text_of(self))
+
+  sha256.constant_time_eq(given, @text)
+}
 
 pub fn PlayerKey.reminder(self, name: Str) -> Text {
   "If you're cut off, connect again and give this as your name: {name} {@text}"

@@ -55,6 +55,21 @@ pub type Lobby {
   claim every number: Size {
     if @rooms.has(number) { number <= @rooms_opened }
   }
+  // Nor does a new session have the number of another.
+  claim every name: Text {
+    if @players.get(name) is some(player) { player.session <= @sessions_opened }
+  }
+
+// Whether this name still belongs to the same player, with the same key and connection.
+spec fn keeps_place(was: Lobby, now: Lobby, name: Text) -> Bool {
+  if was.players.get(name) is some(before) {
+    now.players.get(name) is some(after)
+      and (after.id, after.key, after.session, after.status)
+        == (before.id, before.key, before.session, before.status)
+  } else {
+    true
+  }
+}
 
 fn Lobby.visit_tables(edit self, edit visitor: Visitor) {
   @players.visit(edit visitor)
@@ -64,6 +79,16 @@ fn Lobby.visit_tables(edit self, edit visitor: Visitor) {
 pub fn new() -> SharedState<Lobby> { shared_state.new(Lobby {}, Lobby.visit_tables) }
 
 pub fn Lobby.arrive(edit self, edit tx: Tx, name: Str) -> Session fails Rejected {
+  // A name alone takes nobody's place, whether they're connected or away.
+  claim succeeds == not old @players.has(name)
+  claim every other: Text { keeps_place(old self, self, other) }
+  claim if succeeds { result.name == name and result.number > old @sessions_opened }
+
+  // Nobody could have known the new player's key.
+  claim if succeeds {
+    last PlayerKey.new returned fresh and @players.at(name).key == fresh
+  }
+
   if @players.has(name) {
     fail Rejected { message: "That name is taken. What's another?" }
   }
@@ -78,6 +103,23 @@ pub fn Lobby.arrive(edit self, edit tx: Tx, name: Str) -> Session fails Rejected
 
 // Moves a player to a new connection.
 pub fn Lobby.come_back(edit self, edit tx: Tx, name: Str, given: Str) -> Session fails Rejected {
+  // It takes that player's own key, and a try that's refused changes nothing and tells nobody.
+  claim if succeeds {
+    old @players.get(name) is some(was) and given == key.text_of(was.key)
+  }
+
+  claim if fails { identical(self, old self) }
+  claim every other: Text { other == name or keeps_place(old self, self, other) }
+
+  // The player is in the same room, and no seat, hand or turn clock in any room has changed.
+  claim identical(@rooms, old @rooms)
+  claim @players.get(name)?.room == old @players.get(name)?.room
+
+  // From now on, only the new connection acts for them.
+  claim if succeeds {
+    result.name == name and result.number > old @sessions_opened and @is_current(result)
+  }
+
   if not (@players.get(name) is some(found)
       and found.key.fits(given)
       and found.status != :quitting) {
@@ -127,11 +169,32 @@ fn Lobby.is_current(self, session: Session) -> Bool {
 }
 
 fn Lobby.tell_key(edit self, edit tx: Tx, name: Str) {
+  // A key goes into no outbox but its owner's.
+  claim every other: Text {
+    other == name or identical(@players.get(other), old @players.get(other))
+  }
+
   @tell(edit tx, name, @players.at(name).key.reminder(name))
 }
 
 // Called when a connection ends, for whatever reason.
 pub fn Lobby.hang_up(edit self, edit tx: Tx, session: Session) {
+  claim if not (old self).is_current(session) { identical(self, old self) }
+  claim every other: Text { other == session.name or keeps_place(old self, self, other) }
+
+  // A player who's cut off during a game stays, and no seat, hand or turn clock changes.
+  claim if old @players.get(session.name) is some(was)
+      and was.session == session.number
+      and was.status is :connected
+      and was.room is some(number)
+      and old @rooms.at(number).is_playing()
+      and old @away_count < 10_000 {
+    identical(@rooms, old @rooms)
+      and @players.get(session.name) is some(now)
+      and now.status is :away(_)
+      and (now.key, now.room) == (was.key, was.room)
+  }
+
   if not @is_current(session) { return }
   player = @players.at(session.name)
   if player.status is :connected
@@ -158,11 +221,18 @@ fn Lobby.keep_seat(edit self, edit tx: Tx, name: Str, number: Size) {
 
 fn Lobby.depart(edit self, edit tx: Tx, name: Str) {
   if @players.at(name).room is some(number) { @leave_room(edit tx, name, number) }
+  @free_name(name)
+}
+
+fn Lobby.free_name(edit self, name: Str) {
   if @players.at(name).status is :away(_) { @away_count -= 1 }
   @players.remove(name)
 }
 
 pub fn Lobby.obey(edit self, edit tx: Tx, session: Session, order: Command) fails Rejected {
+  // Nothing that a replaced connection sends has any effect.
+  claim if old @players.get(session.name)?.session != session.number { identical(self, old self) }
+
   if @is_current(session) { @run(edit tx, session.name, order) }
 }
 
@@ -177,6 +247,13 @@ fn Lobby.run(edit self, edit tx: Tx, name: Str, order: Command) fails Rejected {
         and order != :join(number, code) {
       identical(@rooms.get(number), old @rooms.get(number)) and @players.get(name)?.room != number
     }
+  }
+
+  // No command takes the place of another player who's connected.
+  claim every other: Text {
+    other == name
+      or old @players.get(other)?.status is some(:away(_))
+      or keeps_place(old self, self, other)
   }
 
   // A room that's asked for as private is private, with a code that nobody could have known.
@@ -283,17 +360,39 @@ fn Lobby.leave_room(edit self, edit tx: Tx, name: Str, number: Size) {
   if @rooms.at(number).is_empty() { @rooms.remove(number) }
 }
 
+// Whether no other room has changed, nobody has entered one, and only away players have lost their
+// places.
+spec fn disturbs_only_absentees(was: Lobby, now: Lobby, number: Size) -> Bool {
+  (every other: Size {
+    other == number or identical(now.rooms.get(other), was.rooms.get(other))
+  })
+    and every name: Text {
+      (now.players.get(name)?.room is none
+          or now.players.get(name)?.room == was.players.get(name)?.room)
+        and (was.players.get(name)?.status is some(:away(_)) or keeps_place(was, now, name))
+    }
+}
+
 fn Lobby.start_game(edit self, edit tx: Tx, number: Size, birds: BirdCount?) fails Rejected {
+  claim disturbs_only_absentees(old self, self, number)
+
   // Those who are away leave first. If the start is then refused, that's dropped with the draft.
   // During a game they must stay, since their leaving could end it and let the start through.
   if not @rooms.at(number).is_playing() {
     for name in @rooms.at(number).names() {
-      if @players.at(name).status is :away(_) { @depart(edit tx, name) }
+      invariant disturbs_only_absentees(old self, self, number)
+
+      if @players.at(name).status is :away(_) {
+        @leave_room(edit tx, name, number)
+        @free_name(name)
+      }
     }
   }
 
   @change_room(edit tx, number, (place, notices) => place.start(edit notices, birds))
   for name in @rooms.at(number).names() {
+    invariant disturbs_only_absentees(old self, self, number)
+
     @tell_key(edit tx, name)
     @change_room(edit tx, number, (place, notices) => place.look(edit notices, name))
   }
@@ -365,6 +464,7 @@ fn Lobby.change_room<E>(
   }
 
   claim every name: Text { @players.get(name)?.room == old @players.get(name)?.room }
+  claim every name: Text { keeps_place(old self, self, name) }
 
   var notices = List<Notice>()
   change(edit @rooms.at_to_edit(number), edit notices)
@@ -372,6 +472,9 @@ fn Lobby.change_room<E>(
 }
 
 fn Lobby.deliver(edit self, edit tx: Tx, notices: [Notice]) {
+  claim every name: Text { @players.get(name)?.room == old @players.get(name)?.room }
+  claim every name: Text { keeps_place(old self, self, name) }
+
   for notice in notices { @tell(edit tx, notice.to, notice.text) }
 }
 

@@ -7,7 +7,8 @@ import net
 import tasks
 import server/listener
 import ./game { Game }
-import ./lobby { Shared }
+import ./key { PlayerKey }
+import ./lobby { Lobby, Shared }
 import ./round { Round }
 import ./talk
 
@@ -15,6 +16,9 @@ import ./talk
 // seat its board, or to pick its move. secrecy.stet proves that neither gives away another seat's
 // loops.
 claim never uses Game.view except [Round.show_board, Round.computer_move]
+
+// A key is put into words only to be told to its owner.
+claim never uses PlayerKey.reminder except [Lobby.tell_key]
 
 data Options is cli.Cli {
   listen: net.Address,  // where players connect
