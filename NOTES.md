@@ -1,7 +1,9 @@
 # Notes
 
 ## Open questions
-None.
+1. Should someone who's told `You've come back too often. Try again in a minute.` get longer at the
+   name prompt? It still closes after a minute of silence, so if they wait that minute out, they
+   have to connect again. Their key and seat aren't affected.
 
 ## Rules that must always hold
 1. A loop stays exactly when a chain of holding pairs joins it to the hoop. Two loops hold when

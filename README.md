@@ -42,8 +42,23 @@ Here is a very small nest. O is the hoop, B is yours, and a number marks an unde
     A-B   holds if B tops 4    3: A+       4: A-/B+
     B-C   open                 5: C-/B+    6: C+/B-
 
-Games are kept in memory only. There are no passwords and no encryption, so whoever can read a
-player's connection can read a room's code too.
+## If you're cut off
+When you arrive, and above your first board of each game, you're shown a key of ten letters and
+digits. Keep it to yourself, since whoever has it can take your place.
+
+    If you're cut off, connect again and give this as your name: ann 4k09xq2mzb
+
+If your connection ends during a game, your name and your seat are kept for 5 minutes. Connect
+again, give your name and key on one line, and you're shown the moves so far and your board. If the
+game has ended meanwhile, you're shown its ending. The key also works when the server hasn't noticed
+the drop, in a game or not, and it closes your old connection. You can come back ten times a minute.
+
+The turn clock doesn't wait for you, and a turn that runs out is played at random. After the 5
+minutes, or when the others start a new game, you leave the room and your key stops working. `quit`
+gives up your seat at once, and so does a drop when 10,000 players are already away.
+
+Games are kept in memory only, so a restart loses them and every key. There are no passwords and no
+encryption, so whoever can read a player's connection can read their key and a room's code too.
 
 ## What's proved
 The proofs are about calls that return. It isn't proved that the server never panics.
@@ -98,11 +113,32 @@ The proofs are about calls that return. It isn't proved that the server never pa
 
 **Private rooms** (src/lobby.stet, src/room.stet)
 - No command from someone outside a private room gets them in, or changes anything about that room,
-  unless it's a `join` with that room's code. Reading the line is only tested.
+  unless it's a `join` with that room's code. Reading the line is only tested. A member who comes
+  back with their key was never outside.
 - `new private` puts its player in a room whose code was just drawn from the system's random source,
   out of at least 2^51. Nothing that's done in a room changes its code.
 
+**Coming back** (src/lobby.stet, src/key.stet, src/main.stet)
+- Coming back under a name takes that player's own key, and a try that's refused changes nothing. A
+  name alone is refused while anyone has it. A key is drawn from the system's random source, out of
+  at least 2^51. Reading the line is only tested.
+- No arrival, return, drop or command of one player's takes the name, the key or the connection of
+  another who's connected. That the clocks don't either is only tested.
+- Once a player has come back, no command on an older connection changes anything, and nor does its
+  closing.
+- A player who's cut off during a game keeps their name, key and room, if the server counts fewer
+  than 10,000 as away. Neither that drop nor any return changes a room, so seats, loops and turn
+  clocks stay as they were. Keeping that count is only tested.
+- The line that shows a key is made in one place, which queues it for nobody but the key's owner.
+  Delivering it is only tested, and a new method of `PlayerKey` that gave out its text would be
+  outside this proof.
+
 ## What's only tested
+- That the right key lets a player back in, at most ten times a minute, and what they and the others
+  are then told. That an away player leaves after five minutes or at the next start, and no sooner,
+  and that their overdue turns are played at random. That dropping and coming back can't get another
+  player disconnected. slow/away.stet fills the built server with 10,000 away players, and brings
+  them back.
 - That the right code lets a friend in. That someone without it can't send a private room's members
   a line, isn't told the code, doesn't see the room in `list`, and is answered as if it didn't
   exist.
@@ -117,12 +153,13 @@ The proofs are about calls that return. It isn't proved that the server never pa
 - That scattering finds a fair nest, that the nest and the order of turns vary, that each bird is
   dealt loops of its own, and that no seat has a large advantage among computer birds.
 - Names, rooms, the turn clock, the limits on lines and silence, and players who act at once, leave
-  or stop reading. test/run.stet plays a hundred four-bird games at once on the built server.
+  or stop reading. test/run.stet plays a hundred four-bird games at once on the built server, and
+  moves every player to a new connection halfway.
 - That a player who moves when asked sees the game out, however long they waited for it, and that
   someone who comes and goes can't get another player disconnected.
 
 ## What's checked as it runs
 A few assumptions are checked where they're used, such as that a room's member has a seat, and that
 the computer finds a crossing to decide. If one failed, that change to the lobby would be dropped.
-The connection that asked for it would end, or the turn clock would log it and try again. If the
-change was a player's departure, their name and their place in the room would stay taken.
+The connection that asked for it would end, or the clock that did would log it and try again. If
+the change was the end of a connection, that player's name and place in the room would stay taken.
