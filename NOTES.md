@@ -1,9 +1,10 @@
 # Notes
 
 ## Open questions
-1. Should someone who's told `You've come back too often. Try again in a minute.` get longer at the
-   name prompt? It still closes after a minute of silence, so if they wait that minute out, they
-   have to connect again. Their key and seat aren't affected.
+1. Should `tell` reach a player in a private room from outside it? It was asked to work wherever
+   each player is, but rule 11 says that a stranger can't send such a room's members a line. The
+   rule is kept, so only someone in that room can, and anyone else gets `Nobody by that name is
+   connected.` A member can still send a message out, but the answer can't come back in.
 
 ## Rules that must always hold
 1. A loop stays exactly when a chain of holding pairs joins it to the hoop. Two loops hold when
@@ -26,6 +27,8 @@
     are.
 15. Dropping and coming back never gives me more time for a turn, or gets another player
     disconnected.
+16. My message goes to nobody but the player that I named, and always under my name.
+17. No message can drive my terminal, and no flood of them can get me disconnected.
 
 ## Other rules
 - A turn is two crossings, except that the first turn is one. Whoever decides the last crossing of a
@@ -76,8 +79,20 @@
   it sends has any effect, and the others hear nothing.
 - A player may come back ten times in any minute, whether or not they were away. A wrong key gets
   the same answer as a name that nobody has. Such tries aren't limited, and aren't among the ten.
-- A line over 256 bytes is ignored with a message. In place of a name, it ends the connection.
-- A connection ends after a minute of silence before its name. After that, it ends once 30 minutes
-  pass in which its player types no line and is told nothing, which can't happen in a game with
-  another player. It also ends if its player reads nothing for a minute while output is waiting, or
-  falls 64 KB behind.
+- A message is the rest of a `tell` line, without the ASCII white space at its ends. It's refused
+  for the first of these that applies: it has no name or no text, it isn't up to 200 printable ASCII
+  characters, it's to its sender, nobody by that name is connected, or they've had too many.
+- For a message, a player isn't connected if they're away or have been told goodbye, or if they're
+  in a private room that the sender isn't in. Having been in that room before makes no difference.
+- A player hears ten messages in any minute, from all senders together. Refused ones aren't among
+  the ten. Coming back doesn't reset the count, and a new owner of the name has their own.
+- A player who's more than 16 KB behind has had too many messages too, until they catch up.
+  Otherwise ten a minute could add up to the 64 KB that disconnects a slow reader.
+- A message is its sender's own words, so it's passed on even if it gives away a code, a key or a
+  loop. It isn't kept, and is lost if its player's connection ends or is replaced before it's sent.
+- A line over 256 bytes is ignored with `That line is too long.`, even if it's a `tell`. In place of
+  a name, it ends the connection.
+- A connection ends after a minute of silence before its name, even after `You've come back too
+  often.` Once it has a name, it ends when 30 minutes pass in which its player types no line and is
+  told nothing, not even a message, which can't happen in a game with another player. It also ends
+  if its player reads nothing for a minute while output is waiting, or falls 64 KB behind.
