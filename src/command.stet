@@ -16,10 +16,17 @@ pub type Command =
   | start(BirdCount?)
   | look
   | decide(Choice)
+  | tell(to: Text, message: Message)
   | quit
 
 // Puts `strand` over or under the other loop at the crossing that's shown with this number.
 pub data Choice { number: Size, strand: Loop, is_over: Bool }
+
+const max_message_size = 200
+
+// Another player's terminal shows this, so it mustn't be able to drive one or to begin a new line.
+pub type Message = Text
+  where it.size <= max_message_size and it.bytes.all(byte => byte is ' '..='~')
 
 // A command that can't be carried out, with what to tell the player.
 pub data Rejected { message: Text }
@@ -38,6 +45,8 @@ pub const help_text = """
     join 3       go into room 3
     join 3 CODE  go into private room 3
     leave        leave your room
+    tell bob hi  send bob a message of up to {max_message_size} plain characters. If bob is in
+                 a private room, you have to be in it too
     NAME KEY     cut off? Connect again and give this as your name, to carry on
                  where you were. A seat in a game is kept for {away_minutes} minutes
     help         show this list
@@ -89,6 +98,8 @@ pub fn parse(line: Str) -> Command fails Rejected {
     ["over", ..] => fail usage("over 7 B")
     ["under", number, strand] => parse_choice(number, strand, false) else fail usage("under 7 B")
     ["under", ..] => fail usage("under 7 B")
+    ["tell", to, _, ..] => :tell(to, parse_message(after_first_word(after_first_word(line))))
+    ["tell", ..] => fail usage("tell bob hello")
     ["quit"] => :quit
     [number, strand] if parse_choice(number, strand, true) is some(choice) => choice
     else => fail Rejected { message: "That isn't a command. Type help for the list." }
@@ -107,6 +118,18 @@ fn parse_choice(number: Str, strand: Str, is_over: Bool) -> Command? {
   })
 }
 
+// The rest of the text, without the white space at its ends.
+fn after_first_word(text: Str) -> Str {
+  words = text.trim()
+  end = words.bytes.find_where(byte => byte.is_space()) else return ""
+  words[end..].trim_start()
+}
+
+fn parse_message(text: Str) -> Message fails Rejected {
+  Message.of(text)
+    else fail Rejected { message: "A message is up to {max_message_size} plain characters." }
+}
+
 fn usage(example: Str) -> Rejected { Rejected { message: "Write it like this: {example}" } }
 
 expect parse("  JOIN 12 ") == :join(12, none)
@@ -123,3 +146,6 @@ expect parse("start 5") fails usage("start 2, start 3 or start 4")
 expect parse("7 b") == :decide(Choice { number: 7, strand: 2, is_over: true })
 expect parse("under 7 O") == :decide(Choice { number: 7, strand: 0, is_over: false })
 expect parse("over 7 z") fails usage("over 7 B")
+expect parse(" TELL\tBob \t Tell  Bob ~ \r") == :tell("bob", "Tell  Bob ~")
+expect parse("tell tell tell") == :tell("tell", "tell")
+expect parse("tell bob \t ") fails usage("tell bob hello")

@@ -3,7 +3,7 @@
 import rate_limit
 import shared_state { SharedState, Table, Tx, Visitor }
 import tasks
-import ./command { Command, Rejected }
+import ./command { Command, Message, Rejected }
 import ./key { PlayerKey }
 import ./room { Member, Room }
 import ./round { Notice }
@@ -300,6 +300,7 @@ fn Lobby.run(edit self, edit tx: Tx, name: Str, order: Command) fails Rejected {
         (place, notices) => place.play(edit notices, name, choice),
       )
     }
+    :tell(to, message) => @send_message(edit tx, name, to, message)
     :quit => {
       @tell(edit tx, name, "Goodbye.")
       edit player = @players.at_to_edit(name)
@@ -307,6 +308,24 @@ fn Lobby.run(edit self, edit tx: Tx, name: Str, order: Command) fails Rejected {
       player.status = :quitting
     }
   }
+}
+
+fn Lobby.send_message(edit self, edit tx: Tx, name: Str, to: Str, message: Message) fails Rejected {
+  if to == name { fail Rejected { message: "That's your own name." } }
+  if not @can_reach(name, to) {
+    fail Rejected { message: "Nobody by that name is connected." }
+  }
+
+  @tell(edit tx, to, "{name} tells you: {message}")
+  @tell(edit tx, name, "You told {to}.")
+}
+
+// From outside a private room, its members can't be told from players who are away.
+fn Lobby.can_reach(self, name: Str, to: Str) -> Bool {
+  hearer = @players.get(to) else return false
+  if hearer.status is not :connected or hearer.outbox.is_last { return false }
+  number = hearer.room else return true
+  @rooms.at(number).admits(none) or @players.at(name).room == number
 }
 
 fn Lobby.member(self, name: Str) -> Member { Member { name, id: @players.at(name).id } }

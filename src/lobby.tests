@@ -216,7 +216,7 @@ test "however fast someone acts, they can't make another player fall too far beh
 
 type Place = Int where 0 <= it < 10
 type Guess = right | missing | wrong_at(Place) | cut_to(Place) | too_long | of_room(Few)
-type Attempt = open_private | list | join_with(room: Few, Guess) | other(Action)
+type Attempt = open_private | list | join_with(room: Few, Guess) | tell(Who) | other(Action)
 
 // `codes` has the code of each private room that has been opened. An open room is offered a
 // made-up one.
@@ -242,6 +242,10 @@ fn Lobby.attempt(edit self, name: Str, attempt: Attempt, edit codes: Map<Size, T
       code = guessed(guess, number, codes)
       line = "join {number} {code}"
       if codes.get(number) == code { unlocked = number }
+    }
+    :tell(to) => {
+      @try_line(name, "tell {to.name} hi")
+      return none
     }
     :other(action) => {
       @act(name, action)
@@ -316,7 +320,7 @@ test "a replaced connection can't act, be answered or hang up, even for the name
   }
 
   was = copy state
-  state.obey(edit tx, replaced, each(Command.leave, :quit, :help))
+  state.obey(edit tx, replaced, each(Command.leave, :quit, :help, :tell("p1", "hi")))
   state.reply(edit tx, replaced, "That line is too long.")
   expect state.has_output(replaced)
   expect state.take_outbox(replaced)
@@ -568,4 +572,15 @@ test "a turn that's overdue when its player is given up on isn't left to the com
   heard = state.drain(other).text
   expect heard.starts_with("{absent} is out of time") and heard.count(" puts ") == 1
   expect heard.ends_with("{absent} has left.\nrobo-for-{absent} takes over the seat.\n")
+}
+
+test "a player who has been told goodbye gets no messages" {
+  var state = lobby_of(2), tx = Tx.for_test()
+  if each(true, false) {
+    _ = state.type_line("p1", "quit")
+  } else {
+    for _ in 0..100 { state.tell(edit tx, "p1", "x".repeat(1000)) }
+  }
+
+  expect state.answer("p0", "tell p1 hi") == "Nobody by that name is connected.\n"
 }

@@ -122,6 +122,7 @@ test "the help and the rules fit in 80 columns" with scenarios {
     expect reply.contains("When time runs out, the rest of that turn is played at random.")
     expect reply.contains("\n  new private ") and reply.contains("\n  join 3 CODE ")
     expect reply.contains("\n  NAME KEY ") and reply.contains(" is kept for 5 minutes\n")
+    expect reply.contains("\n  tell bob hi  send bob a message of up to 200 plain characters.")
     expect reply.lines().all(line => line.size < 80)
   })
 }
@@ -1065,5 +1066,139 @@ test "a player who's away at the end gets the ending, unless another game has st
 
       expect ann.come_back("new") == misfit
     }
+  })
+}
+
+const not_plain = "A message is up to 200 plain characters.\n"
+const nobody = "Nobody by that name is connected.\n"
+
+test "a message keeps its capitals and inner spaces, and only its player hears it" with scenarios {
+  with_server(() => {
+    for name in ["ann", "bob", "cy"] { arrive(name) }
+    expect send("ann", "TELL Bob   Ready,  when YOU are!  \n") == "You told bob.\n"
+    expect receive("bob") == "ann tells you: Ready,  when YOU are!\n"
+    expect receive("cy") == ""
+  })
+}
+
+test "a message goes from room to room, and isn't taken for a command" with scenarios {
+  with_server(() => {
+    for name in ["ann", "bob"] { arrive(name) }
+    _ = send("ann", "new\n")
+    _ = send("bob", "start\n")
+    board = send("bob", "look\n")
+    expect send("ann", "tell bob join 1\n") == "You told bob.\n"
+    expect receive("bob") == "ann tells you: join 1\n"
+    expect send("bob", "look\n") == board
+    expect send("bob", "tell ann after this game\n") == "You told ann.\n"
+    expect receive("ann") == "bob tells you: after this game\n"
+  })
+}
+
+test "a refused message gets the first reason that applies, and tells nobody else" with scenarios {
+  with_server(() => {
+    for name in ["ann", "bob"] { arrive(name) }
+    for line in ["tell", "tell bob", "tell ann", "tell café"] {
+      expect send("ann", "{line}\n") == "Write it like this: tell bob hello\n"
+    }
+
+    longest = "x".repeat(200)
+    expect send("ann", "tell bob {longest}\n") == "You told bob.\n"
+    for rest in ["bob {longest}x", "bob café", "bob a\u{1b}[2Jb", "zed café", "ann café"] {
+      expect send("ann", "tell {rest}\n") == not_plain
+    }
+
+    expect send("ann", "tell ann hi\ntell ANN hi\n") == "That's your own name.\n".repeat(2)
+    for name in ["zed", "robo-1", "bo", "\u{1b}[2J"] {
+      expect send("ann", "tell {name} hi\n") == nobody
+    }
+
+    expect send("ann", "tell bob {"x".repeat(248)}\n") == "That line is too long.\n"
+    expect receive("bob") == "ann tells you: {longest}\n"
+  })
+}
+
+test "no byte but printable ASCII gets through in a message" with scenarios {
+  with_server(() => {
+    for name in ["ann", "bob"] { arrive(name) }
+    var printable = ""
+    for code in 0..256 {
+      byte = u8(code)
+      if 32 <= byte <= 126 {
+        printable.push_char(Char(byte))
+      } else if byte != '\n' {
+        line = concat(["tell bob a", [byte], "b\n"])
+        expect write_bytes("ann", line, 1s).bytes() == not_plain
+      }
+    }
+
+    expect send("ann", "tell bob a{printable}\r\n") == "You told bob.\n"
+    expect receive("bob") == "ann tells you: a{printable}\n"
+  })
+}
+
+test "messages during a game don't touch the turn clock, whoever's turn it is" with scenarios {
+  with_server(() => {
+    names = ["ann", "bob", "cy"]
+    for i, name in names {
+      arrive(name)
+      _ = send(name, if i == 0 { "new\n" } else { "join 1\n" })
+    }
+
+    order = send("ann", "start\n").cut_text("Order of turns: ").1?.cut('.').0 else panic("no order")
+    start = checkpoint()
+    [first, second, third] = order.split_text(", ").list() else panic("not three birds")
+    for name in names { _ = receive(name) }
+    wait_until(start, 1m)
+    expect send(second, "tell {first} your move\n") == "You told {first}.\n"
+    expect receive(first) == "{second} tells you: your move\n"
+    wait_until(start, 2m)
+    expect send(first, "tell {second} thinking\n") == "You told {second}.\n"
+    expect receive(second) == "{first} tells you: thinking\n"
+    wait_until(start, 177s)
+    expect receive(third) == ""
+    wait_until(start, 181s)
+    for name in names { expect receive(name).starts_with(out_of_time(first)) }
+  })
+}
+
+test "an away player gets no messages, and none is repeated when they come back" with scenarios {
+  with_server(() => {
+    key = arrive_for_key("ann")
+    arrive("bob")
+    _ = send("ann", "new\n")
+    _ = send("bob", "join 1\nstart\n")
+    _ = receive("ann")
+    board = send("ann", "look\n")
+    expect send("bob", "tell ann good luck\n") == "You told ann.\n"
+    expect receive("ann") == "bob tells you: good luck\n"
+    close("ann")
+    expect receive("bob") == cut_off("ann")
+    expect send("bob", "tell ann hello?\n") == nobody
+
+    expect sign_in("new", "ann {key}") == "Welcome back, ann.\nYou're in room 1: ann, bob.\n{board}"
+    expect send("bob", "tell ann there you are\n") == "ann is back.\nYou told ann.\n"
+    expect receive("new") == "bob tells you: there you are\n"
+  })
+}
+
+test "a private room's members hear only from each other, and can send messages out"
+    with scenarios {
+  with_server(() => {
+    for name in ["ann", "bob", "eve"] { arrive(name) }
+    code = open_private("ann", 1)
+    _ = send("bob", "join 1 {code}\n" + each("", "start\n"))
+    _ = send("eve", each("", "new\n", "new private\n"))
+    _ = receive("ann")
+    expect send("eve", "tell ann hi\ntell bob hi\n") == nobody.repeat(2)
+    expect receive("ann") == "" and receive("bob") == ""
+    expect send("bob", "tell ann hi\n") == "You told ann.\n"
+    expect receive("ann") == "bob tells you: hi\n"
+
+    _ = send("bob", "leave\n")
+    _ = receive("ann")
+    expect send("bob", "tell ann bye\n") == nobody
+    expect send("ann", "tell bob bye\n") == "You told bob.\n"
+    expect receive("bob") == "ann tells you: bye\n"
   })
 }
