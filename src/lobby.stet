@@ -14,6 +14,7 @@ const max_rooms_listed = 20
 const max_away = 10_000
 pub const away_minutes = 5
 const return_limit = rate_limit.WindowLimit { n: 10, per: 1m }
+const message_limit = rate_limit.WindowLimit { n: 10, per: 1m }
 pub const output_added = tasks.Notify.new()
 
 // What a player has yet to be sent. If `is_last` is set, the connection ends after that.
@@ -34,6 +35,7 @@ data Player {
   outbox: Outbox = Outbox {},
   room: Size? = none,
   returns: rate_limit.Window = rate_limit.Window.new(),
+  messages_heard: rate_limit.Window = rate_limit.Window.new(),
 }
 
 fn Player.is_gone_too_long(self, now: MonotonicTime) -> Bool {
@@ -316,6 +318,12 @@ fn Lobby.send_message(edit self, edit tx: Tx, name: Str, to: Str, message: Messa
     fail Rejected { message: "Nobody by that name is connected." }
   }
 
+  var heard = copy @players.at(to).messages_heard
+  if heard.try_take(message_limit, Clock.monotonic()) is :wait(_) {
+    fail Rejected { message: "{to} has had too many messages. Try again in a minute." }
+  }
+
+  @players.at_to_edit(to).messages_heard = heard
   @tell(edit tx, to, "{name} tells you: {message}")
   @tell(edit tx, name, "You told {to}.")
 }

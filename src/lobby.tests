@@ -12,6 +12,8 @@ fn Player.is_same_as(self, other: Player) -> Bool {
   (@id, @key, @session, @status, @outbox, @room)
       == (other.id, other.key, other.session, other.status, other.outbox, other.room)
     and @returns.remaining(return_limit, now) == other.returns.remaining(return_limit, now)
+    and @messages_heard.remaining(message_limit, now)
+      == other.messages_heard.remaining(message_limit, now)
 }
 
 fn Lobby.type_line(edit self, name: Str, line: Str) -> Text {
@@ -583,4 +585,47 @@ test "a player who has been told goodbye gets no messages" {
   }
 
   expect state.answer("p0", "tell p1 hi") == "Nobody by that name is connected.\n"
+}
+
+test "a player's ten messages outlast a drop, and the name's next owner has their own" {
+  var state = lobby_in_play(2)
+  for _ in 0..10 { _ = state.type_line("p0", "tell p1 hi") }
+  state.cut_off("p1")
+  expect state.answer("p0", "tell p1 hi") == "Nobody by that name is connected.\n"
+  _ = state.bring_back("p1")
+  expect state.answer("p0", "tell p1 hi").starts_with("p1 has had too many messages.")
+  state.act("p1", :reconnect)
+  expect state.answer("p0", "tell p1 hi") == "You told p1.\n"
+}
+
+type Talker = ann | bob | cy
+type Seconds = Int where 0 <= it <= 70
+data Burst { pause: Seconds, sender: Talker, to: Talker, count: Few }
+
+// The model is the list of times at which each player heard a message.
+test "a message is heard exactly when its player has heard under ten in the last minute" (
+  bursts: List<Burst>,
+) {
+  var state = Lobby {}, tx = Tx.for_test(), heard_at = Map<Talker, List<Int>>(), now = 0
+  for who in Talker.all { _ = state.arrive(edit tx, who.name) }
+  for Burst { pause, sender, to, count } in bursts {
+    _ = tasks.sleep(1s * pause)
+    now += pause
+    for _ in 0..count * 3 {
+      for who in Talker.all { _ = state.drain(who.name) }
+      answer = state.answer(sender.name, "tell {to.name} hi")
+      edit times = heard_at.get_or_insert(to, [])
+      if sender == to {
+        expect answer == "That's your own name.\n"
+      } else if times.count(time => now - time < 60) >= 10 {
+        expect answer == "{to.name} has had too many messages. Try again in a minute.\n"
+      } else {
+        expect answer == "You told {to.name}.\n"
+        expect state.drain(to.name).text == "{sender.name} tells you: hi\n"
+        times.push(now)
+      }
+
+      expect not state.players.any((_, it) => it.outbox.text != "")
+    }
+  }
 }

@@ -1202,3 +1202,61 @@ test "a private room's members hear only from each other, and can send messages 
     expect receive("bob") == "ann tells you: bye\n"
   })
 }
+
+const too_many = "bob has had too many messages. Try again in a minute.\n"
+
+test "a player hears ten messages a minute from all senders together, even if they come back"
+    with scenarios {
+  with_server(() => {
+    for name in ["ann", "cy"] { arrive(name) }
+    key = arrive_for_key("bob")
+    start = checkpoint()
+    expect send("ann", "tell bob hi\n".repeat(6)) == "You told bob.\n".repeat(6)
+    expect send("cy", "tell bob hi\n".repeat(4)) == "You told bob.\n".repeat(4)
+    expect receive("bob") == "ann tells you: hi\n".repeat(6) + "cy tells you: hi\n".repeat(4)
+
+    wait_until(start, 30s)
+    for name in ["ann", "cy"] {
+      expect send(name, "tell bob hi\n".repeat(10)) == too_many.repeat(10)
+    }
+
+    expect send("ann", "tell bob café\n") == not_plain
+    expect receive("bob") == ""
+    expect sign_in("new", "bob {key}") == "Welcome back, bob.\n"
+    expect send("ann", "tell bob hi\ntell cy hi\n") == "{too_many}You told cy.\n"
+    expect send("new", "tell ann hi\n") == "You told ann.\n"
+    expect receive("cy") == "ann tells you: hi\n" and receive("ann") == "bob tells you: hi\n"
+
+    wait_until(start, 65s)
+    expect send("ann", "tell bob hi\n") == "You told bob.\n"
+    expect receive("new") == "ann tells you: hi\n"
+  })
+}
+
+test "of the messages that are sent at once, ten are heard, each under its sender's name"
+    with scenarios {
+  with_server(() => {
+    for name in ["bob", "p0", "p1", "p2"] { arrive(name) }
+    replies = simulate(
+      only: [],
+      () => tasks.map_index(3, i => send("p{i}", "tell bob I'm p{i}\n".repeat(5))),
+    )
+    heard = receive("bob")
+    expect heard.count("\n") == 10 and replies.sum(reply => reply.count(too_many)) == 5
+    for i, reply in replies {
+      expect heard.count("p{i} tells you: I'm p{i}\n") == reply.count("You told bob.\n")
+    }
+  })
+}
+
+test "a stranger can't use up the ten messages of a private room's member, or learn of them"
+    with scenarios {
+  with_server(() => {
+    for name in ["ann", "bob", "eve"] { arrive(name) }
+    _ = send("bob", "join 1 {open_private("ann", 1)}\n")
+    _ = receive("ann")
+    expect send("eve", "tell bob hi\n".repeat(10)) == nobody.repeat(10)
+    expect send("ann", "tell bob hi\n".repeat(11)) == "You told bob.\n".repeat(10) + too_many
+    expect send("eve", "tell bob hi\n") == nobody
+  })
+}
