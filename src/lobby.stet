@@ -10,6 +10,7 @@ import ./round { Notice }
 import ./scatter { BirdCount }
 
 const max_outbox_size = 64 << 10  // A player who falls further behind than this is disconnected.
+const max_backlog_for_message = 16 << 10  // The rest of an outbox is kept for the game.
 const max_rooms_listed = 20
 const max_away = 10_000
 pub const away_minutes = 5
@@ -319,7 +320,8 @@ fn Lobby.send_message(edit self, edit tx: Tx, name: Str, to: Str, message: Messa
   }
 
   var heard = copy @players.at(to).messages_heard
-  if heard.try_take(message_limit, Clock.monotonic()) is :wait(_) {
+  if @players.at(to).outbox.text.size > max_backlog_for_message
+      or heard.try_take(message_limit, Clock.monotonic()) is :wait(_) {
     fail Rejected { message: "{to} has had too many messages. Try again in a minute." }
   }
 

@@ -629,3 +629,29 @@ test "a message is heard exactly when its player has heard under ten in the last
     }
   }
 }
+
+// p1 reads so slowly that their connection is still sending what it took before.
+test "however long a flood of messages lasts, it can't make a player fall too far behind" {
+  var state = lobby_of(2), tx = Tx.for_test()
+  state.tell(edit tx, "p1", "x".repeat(each(0, (64 << 10) - 100)))
+  line = "tell p1 {"x".repeat(200)}"
+  for _ in 0..60 {
+    for _ in 0..10 { state.try_line("p0", line) }
+    _ = tasks.sleep(1m)
+  }
+
+  expect not state.players.at("p1").outbox.is_last
+  for _ in 0..10 {
+    expect state.answer("p0", line) == "p1 has had too many messages. Try again in a minute.\n"
+  }
+
+  _ = state.drain("p1")
+  expect state.answer("p0", line) == "You told p1.\n"
+}
+
+test "a message is refused only once its player is over 16 KB behind" {
+  var state = lobby_of(2), tx = Tx.for_test()
+  state.tell(edit tx, "p1", "x".repeat((16 << 10) - "\n".size))
+  expect state.answer("p0", "tell p1 hi") == "You told p1.\n"
+  expect state.answer("p0", "tell p1 hi").starts_with("p1 has had too many messages.")
+}
