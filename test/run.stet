@@ -1,6 +1,7 @@
 // Checks the built server for what a simulation can't show: real sockets, speed and load. A hundred
 // rooms play the largest game at once, with one to four players in each. A third are private.
-// Halfway through, every player comes back on a new connection.
+// Halfway through, every player comes back on a new connection. Then a hundred players flood one
+// with the longest messages.
 //
 // It starts with the program's path in PROGRAM and a free port in PORT.
 import exec
@@ -21,6 +22,7 @@ fn main() {
   if Exec.stream(server, :output)?.next() is none { panic("the server didn't start") }
 
   _ = tasks.map_index(room_count, room => play_room(port, room, 1 + room % 4))
+  flood(port)
 
   // On Windows, :term is a kill.
   stopped = exec.stop(server, :term, 10s)
@@ -58,6 +60,42 @@ fn play_room(port: net.Port, room: Int, player_count: Size) {
     play_to_the_end(edit returned)
     _ = read_after(edit player, "You've connected from somewhere else.")
   })
+}
+
+fn flood(port: net.Port) {
+  (name, message) = ("z".repeat(16), "~".repeat(200))
+  socket = net.connect("127.0.0.1", port)
+  var target = listener.wrap_outgoing(socket.id(), 30s)
+  target.send("{name}\nleave\n")
+  _ = read_after(edit target, "You aren't in a room.")
+  sent = tasks.map_index(100, i => send_many(port, i.zero_pad(16), name, message)).sum()
+
+  target.send("leave\n")
+  for _ in 0..10 {
+    if read_after(edit target, " tells you: ") != message { panic("a message was changed") }
+  }
+
+  if sent != 10 or target.read_line(256) != "You aren't in a room." {
+    panic("{sent} messages were sent, or more than ten were heard")
+  }
+}
+
+// Sends one message a hundred times, and returns how many were accepted.
+fn send_many(port: net.Port, name: Str, to: Str, message: Str) -> Int {
+  socket = net.connect("127.0.0.1", port)
+  var sender = listener.wrap_outgoing(socket.id(), 30s), accepted = 0
+  sender.send("{name}\nleave\n" + "tell {to} {message}\n".repeat(100))
+  _ = read_after(edit sender, "You aren't in a room.")
+  for _ in 0..100 {
+    reply = sender.read_line(256).utf8_lossy()
+    if reply == "You told {to}." {
+      accepted += 1
+    } else if reply != "{to} has had too many messages. Try again in a minute." {
+      panic("a message was answered with: {reply}")
+    }
+  }
+
+  accepted
 }
 
 // Reads up to the first line that has `marker`, and returns the rest of that line.
