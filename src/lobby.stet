@@ -313,7 +313,40 @@ fn Lobby.run(edit self, edit tx: Tx, name: Str, order: Command) fails Rejected {
   }
 }
 
+spec fn is_printable(byte: u8) -> Bool { 0x20 <= byte <= 0x7e }
+
 fn Lobby.send_message(edit self, edit tx: Tx, name: Str, to: Str, message: Message) fails Rejected {
+  // The player who's named gets one line, under the sender's name, and nobody else gets anything.
+  // That a name is at most 16 letters or digits is checked on signing in.
+  claim if succeeds and name.size <= 16 {
+    @players.at(to).outbox.text == old @players.at(to).outbox.text + "{name} tells you: {message}\n"
+  }
+
+  claim every other: Text {
+    other == name or other == to or identical(@players.get(other), old @players.get(other))
+  }
+
+  claim if fails { identical(self, old self) }
+
+  // It can't drive their terminal, or be what puts them too far behind.
+  claim if succeeds and name.size <= 16 and every byte in name.bytes { is_printable(byte) } {
+    every at in old @players.at(to).outbox.text.size..@players.at(to).outbox.text.size - 1 {
+      is_printable(@players.at(to).outbox.text[at])
+    }
+  }
+
+  claim if succeeds and name.size <= 16 {
+    not @players.at(to).outbox.is_last and @players.at(to).outbox.text.size < 17 << 10
+  }
+
+  // No game or turn clock changes, and nobody sends a line into a private room from outside.
+  claim identical(@rooms, old @rooms)
+  claim if succeeds
+      and old @players.at(to).room is some(number)
+      and room.code_of(old @rooms.at(number)) is not none {
+    old @players.at(name).room == number
+  }
+
   if to == name { fail Rejected { message: "That's your own name." } }
   if not @can_reach(name, to) {
     fail Rejected { message: "Nobody by that name is connected." }
