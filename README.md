@@ -23,6 +23,7 @@ Connect with any line-by-line client, such as `nc 127.0.0.1 7000`, and give a na
 | `new`, `list`, `join 1`, `leave` | open, find, enter and leave a room |
 | `new private` | open a room that isn't listed, and get a code to give your friends |
 | `join 1 CODE` | enter private room 1 |
+| `tell bob Good game` | send bob a message |
 | `quit` | disconnect |
 
 Here is a very small nest. O is the hoop, B is yours, and a number marks an undecided crossing.
@@ -42,6 +43,16 @@ Here is a very small nest. O is the hoop, B is yours, and a number marks an unde
     A-B   holds if B tops 4    3: A+       4: A-/B+
     B-C   open                 5: C-/B+    6: C+/B-
 
+## Messages
+Type `tell bob Ready when you are`, and bob hears `ann tells you: Ready when you are`. It works in
+any room or none, during a game or not, and doesn't touch the game or the turn clock. The exception
+is a private room, whose members hear only from each other. They can send a message out, but anyone
+outside who tries to reach them is told `Nobody by that name is connected.`
+
+A message is up to 200 printable ASCII characters. A player hears at most ten a minute, from all
+senders together, and none while they're far behind with their reading. Messages aren't kept, so you
+can't send one to a player who's away, and none is repeated when they come back.
+
 ## If you're cut off
 When you arrive, and above your first board of each game, you're shown a key of ten letters and
 digits. Keep it to yourself, since whoever has it can take your place.
@@ -58,7 +69,8 @@ minutes, or when the others start a new game, you leave the room and your key st
 gives up your seat at once, and so does a drop when 10,000 players are already away.
 
 Games are kept in memory only, so a restart loses them and every key. There are no passwords and no
-encryption, so whoever can read a player's connection can read their key and a room's code too.
+encryption, so whoever can read a player's connection can read their key, their messages and a
+room's code too.
 
 ## What's proved
 The proofs are about calls that return. It isn't proved that the server never panics.
@@ -133,19 +145,34 @@ The proofs are about calls that return. It isn't proved that the server never pa
   Delivering it is only tested, and a new method of `PlayerKey` that gave out its text would be
   outside this proof.
 
+**Messages** (src/lobby.stet)
+
+These take the sender's name to be at most 16 letters or digits. Checking that, reading the line,
+telling which connection has which name, and delivering what's queued are only tested.
+- A message that's accepted is queued for the player who was named, under its sender's name, as one
+  line of printable ASCII. Nothing is queued for any third player, and a refusal changes nothing.
+- Once a message is queued, its player has under 17 KB waiting, of the 64 KB that would disconnect
+  them.
+- A message changes no room, so games and turn clocks stay as they were. One to a member of a
+  private room is accepted only from someone in that room.
+
 ## What's only tested
+- That a message is accepted when it should be, and which refusal it gets otherwise. That a player
+  hears ten a minute, even if they come back, and that none is repeated. test/run.stet has a hundred
+  players flood one on the built server.
 - That the right key lets a player back in, at most ten times a minute, and what they and the others
   are then told. That an away player leaves after five minutes or at the next start, and no sooner,
   and that their overdue turns are played at random. That dropping and coming back can't get another
   player disconnected. slow/away.stet fills the built server with 10,000 away players, and brings
   them back.
 - That the right code lets a friend in. That someone without it can't send a private room's members
-  a line, isn't told the code, doesn't see the room in `list`, and is answered as if it didn't
-  exist.
+  a line by a command other than `tell`, isn't told the code unless a player sends it, doesn't see
+  the room in `list`, and has a `join` answered as if it didn't exist.
 - That the linking number agrees with Gauss's integral over the same loops in space.
 - That nothing the others are told before the scores depends on a bird's loops, as long as the
-  players and the computer choose the same moves. Generated games try this from every seat, with
-  looks, refusals, leavers, overdue turns and computer birds.
+  players and the computer choose the same moves, and apart from what players say in messages.
+  Generated games try this from every seat, with looks, refusals, leavers, overdue turns and
+  computer birds.
 - That the picture after the shake, the verdicts, the scores and the winners all follow from the
   holds that were announced during the game.
 - The other pictures, the table's forecasts and the wording. The chains, partners and slips in an
