@@ -73,7 +73,9 @@ encryption, so whoever can read a player's connection can read their key, their 
 room's code too.
 
 ## What's proved
-The proofs are about calls that return. It isn't proved that the server never panics.
+For every rule below, three jobs are only tested: reading a player's line, passing it to that rule
+under the right name, and sending each answer to the right connection. It isn't proved that the
+server never panics.
 
 **What holds** (src/tangle.stet, src/geometry.stet)
 - A nest has one crossing wherever two loops pass across each other, and no others. Each crossing's
@@ -99,60 +101,62 @@ The proofs are about calls that return. It isn't proved that the server never pa
   crossing and one of its two loops. It changes no other crossing, and a refused move changes
   nothing. Who owns a loop affects neither the answer nor what the move does.
 - A player's `over` or `under` is accepted only if the seat whose turn it is has their name, and it
-  puts the loop where they asked. Reading the line, and telling which connection has which name, are
-  only tested.
+  puts the loop where they asked.
 - The first turn is one crossing. Then the seats go round in order, with two crossings each, or one
   if that's all that's left.
-- A move that's picked by the computer, or at random, is legal. A room never keeps a game that's
-  over, or one that has stopped at a computer bird's turn. A leaver's seat goes to the computer, and
-  finishing an overdue turn decides at least one crossing. That the server does either when a player
-  goes, or when time is up, is only tested. So is that random play stops at the end of that turn,
-  and that a room doesn't drop an unfinished game.
+- A move that's picked by the computer, or at random, is legal.
+- A game never gets stuck at a computer bird's turn, and a room never keeps one that's over. That a
+  room doesn't drop an unfinished game is only tested.
+- Handing over a leaver's seat gives it to the computer, and finishing an overdue turn decides at
+  least one crossing. That each happens when it should, and that random play stops at the end of
+  that turn, are only tested.
 
 **Secrets** (src/secrecy.stet, src/game.stet, src/main.stet)
 - The board that a seat is shown doesn't depend on the other birds' loops, whoever's turn it is, and
-  it's addressed only to that seat's player. Delivering it is only tested.
+  it's addressed only to that seat's player.
 - The computer's move doesn't depend on the loops of the birds that it's playing against. It does
   depend on the loops of the seat that it's playing for, and often gives one of them away. So it
   never picks a move for a player who's still in the game.
 - Each move that's made for a player who's out of time comes from a function that's given only the
   nest, which has no owners in it. That it picks crossings and strands evenly is only tested.
-- No other code takes a seat's view, and none asks for a hand until every crossing is decided. Whose
-  turn it is, and why a move is refused, don't depend on the hands. A new method of `Game` that gave
-  out a hand would be outside these proofs, and so would the time that a reply takes.
+- Until every crossing is decided, the server asks who owns a loop only to show a bird its board or
+  to pick a computer bird's move. Whose turn it is, and why a move is refused, don't depend on the
+  owners. These proofs don't cover the time that a reply takes, or new code in src/game.stet that
+  gave the owners out.
 - The deal is seeded by a number that's drawn from the system's random source, out of at least 2^62.
   That nothing public shares that seed, and that every deal can come up, are only tested.
 
 **Private rooms** (src/lobby.stet, src/room.stet)
 - No command from someone outside a private room gets them in, or changes anything about that room,
-  unless it's a `join` with that room's code. Reading the line is only tested. A member who comes
-  back with their key was never outside.
+  unless it's a `join` with that room's code. A member who's away still counts as inside. That
+  leaving makes a member an outsider is only tested.
 - `new private` puts its player in a room whose code was just drawn from the system's random source,
   out of at least 2^51. Nothing that's done in a room changes its code.
 
 **Coming back** (src/lobby.stet, src/key.stet, src/main.stet)
 - Coming back under a name takes that player's own key, and a try that's refused changes nothing. A
   name alone is refused while anyone has it. A key is drawn from the system's random source, out of
-  at least 2^51. Reading the line is only tested.
-- No arrival, return, drop or command of one player's takes the name, the key or the connection of
-  another who's connected. That the clocks don't either is only tested.
+  at least 2^51.
+- While you're connected, you keep your name and key whoever else arrives, comes back, drops or
+  types a command. That the clocks don't take them, and that other players can't get you
+  disconnected, are only tested.
 - Once a player has come back, no command on an older connection changes anything, and nor does its
   closing.
-- A player who's cut off during a game keeps their name, key and room, if the server counts fewer
-  than 10,000 as away. Neither that drop nor any return changes a room, so seats, loops and turn
-  clocks stay as they were. Keeping that count is only tested.
-- The line that shows a key is made in one place, which queues it for nobody but the key's owner.
-  Delivering it is only tested, and a new method of `PlayerKey` that gave out its text would be
-  outside this proof.
+- If the server notices during a game that a player is cut off, and it counts fewer than 10,000 as
+  away, they keep their name, key and room. Keeping that count is only tested.
+- Neither that drop nor any return changes a room, so seats, loops and turn clocks stay as they
+  were.
+- That a key is told only to its owner is partly proved: the line that shows it is made in one
+  place, and goes to just one player. That it's that player's own key, and that nothing else gives a
+  key out, are only tested.
 
 **Messages** (src/lobby.stet)
 
-These take the sender's name to be at most 16 letters or digits. Checking that, reading the line,
-telling which connection has which name, and delivering what's queued are only tested.
+These assume that the sender's name is at most 16 letters or digits. Checking that is only tested.
 - A message that's accepted is queued for the player who was named, under its sender's name, as one
   line of printable ASCII. Nothing is queued for any third player, and a refusal changes nothing.
-- Once a message is queued, its player has under 17 KB waiting, of the 64 KB that would disconnect
-  them.
+- A message never leaves its player with 17 KB or more in their queue, and it takes 64 KB to
+  disconnect them. A player who reads nothing for a minute while output waits is still disconnected.
 - A message changes no room, so games and turn clocks stay as they were. One to a member of a
   private room is accepted only from someone in that room.
 
