@@ -41,3 +41,40 @@ unclear.
 6. **A long message gets the wrong advice.** `tell bob` with 247 characters gets `A message is up to
    200 plain characters.`, but with 248 it gets `That line is too long.` The ticket asks for the
    first whenever a message is over 200.
+
+## 2027-01-09, at f022025
+No bug was found. This review looked where the one above didn't, and its six cases are still open.
+
+### What was tried, all on the built server
+- All 34,000 boards of 6,000 games of two to four birds, on one connection. A separate program
+  checked each picture, bracket, sign in the table, forecast and example move, and the nest's shape.
+  They all agreed, and the server stayed at 3 MB.
+- Over half a million random steps by seven players, against a model of rooms, codes, `list`,
+  `tell`, `quit`, drops and returns. Everyone heard what it expected, even after a refused `start`.
+- Forty minutes in real time: the half hour of silence, with half a line, a trickle, a blank line or
+  a message in it, and a whole game played by the turn clock. Also a player who stops reading, and
+  one who comes back past their own stalled connection.
+- 3,000 four-bird games that ran out of time together, and then 1,500 seats. No bystander waited
+  over 36 ms. The random moves didn't favor their player's loops, and the deals were even.
+- A full server, with 14,936 connected and 10,000 away, which took 256 MB. On a smaller full one,
+  newcomers put out no player, even one with half a line typed.
+- `quit` followed at once by a reset, 3,000 commands in one write, lines that look like HTTP, and
+  bad options.
+
+### For the owner to decide
+Each of these was seen, and could hurt a player. The notes allow them, or say nothing.
+1. **A stranger who takes a dropped friend's name can be sent a private room's code.** Fr drops
+   between games, and the host hears `fr has left.` A stranger signs in as `fr`. The host types
+   `tell fr join 1 CODE` to invite the friend back, and the stranger joins with it. The real fr's
+   key doesn't fit, and the name is taken. Should a name be kept for a while outside a game too?
+2. **A full server shuts out a player whose seat it's keeping.** With 160 connections allowed, one
+   local address filled them with names. Bob dropped during a game, and a newcomer took his slot.
+   Bob then got `The server is full. Try again later.` before he could give his key. README.md
+   promises him five minutes, and doesn't mention this. The limit is the listener library's.
+3. **A stranger can cut short an away player's five minutes.** Bob drops before the last move in an
+   open room. Ann finishes the game and leaves, and `list` shows the room with only bob in it. A
+   stranger joins and types `start`. Seconds after his drop, bob's key doesn't fit, and he never
+   sees the ending. README.md says that this happens "when the others start a new game".
+4. **The computer spends moves on pairs that are already settled.** In the 6,000 games, it moved
+   1,824 times on a pair marked `holds either way`, where neither choice changes anything. It still
+   beat a random player in 97% of them, but NOTES.md says that it plays to win, also for a leaver.
