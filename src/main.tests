@@ -672,6 +672,7 @@ test "whoever takes a freed name gets another key" with scenarios {
 }
 
 const misfit = "That key doesn't fit. Try again, or give just a name.\n"
+const taken = "That name is taken. What's another?\n"
 const too_often = "You've come back too often. Try again in a minute.\n"
 const replaced = "You've connected from somewhere else. Goodbye.\n"
 
@@ -956,6 +957,30 @@ test "a player who's cut off outside a game leaves at once" with scenarios {
   })
 }
 
+test "a player in no room keeps their name for five minutes from the latest drop, unless they quit"
+    with scenarios {
+  with_server(() => {
+    [cy, ed] = ["cy", "ed"].map(name => Seated { name, key: arrive_for_key(name) })
+      else panic("not two players")
+    arrive("di")
+    start = checkpoint()
+    for name in ["cy", "ed"] { close(name) }
+    _ = send("di", "quit\n")
+    expect sign_in("new-di", "di").starts_with("Hello, di.")
+
+    wait_until(start, 4m)
+    expect ed.come_back("ed") == "Welcome back, ed.\n"
+    close("ed")
+    wait_until(start, 4m + 50s)
+    expect sign_in("eve", "cy") == taken
+    wait_until(start, 5m + 10s)
+    expect cy.come_back("new-cy") == misfit
+    expect arrive_for_key("cy") != cy.key
+    wait_until(start, 8m + 30s)
+    expect ed.come_back("ed") == "Welcome back, ed.\n"
+  })
+}
+
 test "a lone player who's disconnected for silence is away too" with scenarios {
   with_server(() => {
     key = arrive_for_key("ann")
@@ -1200,6 +1225,26 @@ test "a private room's members hear only from each other, and can send messages 
     expect send("bob", "tell ann bye\n") == nobody
     expect send("ann", "tell bob bye\n") == "You told bob.\n"
     expect receive("bob") == "ann tells you: bye\n"
+  })
+}
+
+test "a stranger can't take the name of a friend who's cut off between games, to be sent the code"
+    with scenarios {
+  with_server(() => {
+    arrive("ann")
+    bob = Seated { name: "bob", key: arrive_for_key("bob") }
+    code = open_private("ann", 1)
+    _ = send("bob", "join 1 {code}\n")
+    _ = receive("ann")
+    close("bob")
+    expect receive("ann") == "bob has left.\n"
+    expect sign_in("eve", "bob") == taken
+    expect send("ann", "tell bob join 1 {code}\n") == nobody
+
+    expect bob.come_back("new") == "Welcome back, bob.\n"
+    expect receive("ann") == "" and receive("eve") == ""
+    expect send("new", "join 1\n") == "There's no room 1.\n"
+    expect send("new", "join 1 {code}\n") == "You're in room 1: ann, bob.\n"
   })
 }
 
