@@ -185,6 +185,16 @@ pub fn Lobby.hang_up(edit self, edit tx: Tx, session: Session) {
   claim if not (old self).is_current(session) { identical(self, old self) }
   claim every other: Text { other == session.name or keeps_place(old self, self, other) }
 
+  // Wherever a player is when they're cut off, their name and key stay theirs.
+  claim if old @players.get(session.name) is some(was)
+      and was.session == session.number
+      and was.status is :connected
+      and old @away_count < 10_000 {
+    @players.get(session.name) is some(now)
+      and now.status is :away(_)
+      and (now.id, now.key) == (was.id, was.key)
+  }
+
   // A player who's cut off during a game stays, and no seat, hand or turn clock changes.
   claim if old @players.get(session.name) is some(was)
       and was.session == session.number
@@ -500,6 +510,12 @@ fn watch_absences() {
 
 // The player may have come back, or left, since their time was found to be up.
 fn Lobby.give_up_on(edit self, edit tx: Tx, name: Str, now: MonotonicTime) {
+  // The clock takes nobody's name or key until they've been away for five minutes.
+  claim every other: Text {
+    keeps_place(old self, self, other)
+      or (old @players.get(other)?.status is some(:away(since)) and now - since >= 5m)
+  }
+
   if not (@players.get(name) is some(player) and player.is_gone_too_long(now)) { return }
 
   // Otherwise the computer could be handed an overdue turn along with the seat.
