@@ -63,18 +63,20 @@
   in. Such tries aren't limited, and don't count toward its 30 joins.
 - A player's key is ten random lowercase letters and digits. It's shown after the greeting and just
   above their first board of each game, and lasts until they quit or their name is freed.
-- A player whose connection ends during a game, for any reason but `quit`, is away. They keep their
-  name, seat and place in the room, and the turn clock counts them as a player. Five minutes after
-  the latest drop, they leave. If a turn is overdue at that moment, it's played at random first.
+- A player whose connection ends, for any reason but `quit`, is away, and keeps their name and key.
+  During a game they keep their seat and place in the room too, and the turn clock counts them as a
+  player. Outside a game they leave their room at once, and it hears no more of them.
+- Five minutes after the latest drop, an away player leaves any room and their name is freed. If a
+  turn is overdue at that moment, it's played at random first.
 - If the game ends meanwhile, an away player also leaves just before the next one starts, and that
   `start` doesn't count them. A refused `start` changes nothing.
-- At most 10,000 players are away at once. After any further drop, or one outside a game, the player
-  leaves at once.
-- A player who comes back is told their room. During a game they get every move so far, as it was
-  announced, and their board. Between games they get the ending of the room's last game if they had
-  a seat when it ended, even if they've been out of the room since. A new owner of the name doesn't.
-  Nothing else that they missed is repeated. It isn't a join, so it needs no code and isn't one of
-  the room's 30.
+- At most 10,000 players are away at once. After any further drop, the player leaves at once, and
+  their name is freed.
+- A player who comes back in a room is told which. During a game they get every move so far, as it
+  was announced, and their board. Between games they get the ending of the room's last game if they
+  had a seat when it ended, even if they've been out of the room since. A new owner of the name
+  doesn't. Nothing else that they missed is repeated. It isn't a join, so it needs no code and isn't
+  one of the room's 30.
 - A key also works while the player's old connection is open. That one is closed, nothing more that
   it sends has any effect, and the others hear nothing.
 - A player may come back ten times in any minute, whether or not they were away. A wrong key gets

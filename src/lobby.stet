@@ -195,37 +195,34 @@ pub fn Lobby.hang_up(edit self, edit tx: Tx, session: Session) {
       and (now.id, now.key) == (was.id, was.key)
   }
 
-  // A player who's cut off during a game stays, and no seat, hand or turn clock changes.
+  // During a game they stay in their room too, and no seat, hand or turn clock changes.
   claim if old @players.get(session.name) is some(was)
       and was.session == session.number
       and was.status is :connected
       and was.room is some(number)
       and old @rooms.at(number).is_playing()
       and old @away_count < 10_000 {
-    identical(@rooms, old @rooms)
-      and @players.get(session.name) is some(now)
-      and now.status is :away(_)
-      and (now.key, now.room) == (was.key, was.room)
+    identical(@rooms, old @rooms) and @players.get(session.name)?.room == number
   }
 
   if not @is_current(session) { return }
-  player = @players.at(session.name)
-  if player.status is :connected
-      and player.room is some(number)
-      and @rooms.at(number).is_playing()
-      and @away_count < max_away {
-    @keep_seat(edit tx, session.name, number)
+  if @players.at(session.name).status is :connected and @away_count < max_away {
+    @go_away(edit tx, session.name)
   } else {
     @depart(edit tx, session.name)
   }
 }
 
-// The room isn't changed at all, so its game and its turn clock go on as if the player were there.
-fn Lobby.keep_seat(edit self, edit tx: Tx, name: Str, number: Size) {
+fn Lobby.go_away(edit self, edit tx: Tx, name: Str) {
   @away_count += 1
   edit player = @players.at_to_edit(name)
   player.status = :away(Clock.monotonic())
   player.outbox = Outbox {}
+  number = player.room else return
+  if not @rooms.at(number).is_playing() { return @leave_room(edit tx, name, number) }
+
+  // The room isn't changed at all, so its game and its turn clock go on as if the player were
+  // there.
   var notices = List<Notice>()
   @rooms.at(number)
     .announce(edit notices, name, "is cut off. The seat is kept for {away_minutes} minutes.")

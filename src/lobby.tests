@@ -543,9 +543,7 @@ test "whoever drops or comes back, rooms and counts stay right, and keys stay se
       (name, player) = (other.name, state.players.at(other.name))
       listing = state.rooms.keys_where((_, found) => found.names().has(name))
       expect listing.size <= 1 and listing.first() == player.room
-      if state.is_away(name) {
-        expect player.room is not none and player.outbox == Outbox {}
-      }
+      if state.is_away(name) { expect player.outbox == Outbox {} }
 
       key = state.key_of(name)
       expect not state.players.any((owner, it) => owner != name and it.outbox.text.contains(key))
@@ -553,6 +551,12 @@ test "whoever drops or comes back, rooms and counts stay right, and keys stay se
       // Nothing that another player does takes the place of one who's connected.
       if other != who and not was.is_away(name) {
         expect state.is_current(was.session_of(name)) and key == was.key_of(name)
+      }
+
+      if other == who and mishap is :drop and not was.is_away(name) {
+        is_in_game = not was.board_kept_for(name).is_empty()
+        expect state.is_away(name) and key == was.key_of(name)
+        expect player.room == if is_in_game { was.players.at(name).room } else { none }
       }
 
       if mishap is :drop | :give_key_of(_) {

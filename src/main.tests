@@ -43,13 +43,14 @@ test "a name is asked for until it's plain and free" with scenarios {
   })
 }
 
-test "a name is free again once its player has quit or been cut off" with scenarios {
+test "a name is free again once its player has quit or been away five minutes" with scenarios {
   with_server(() => {
     arrive("ann")
     reply = write_bytes("ann", "quit\n", 1s)
     expect reply.bytes() == "Goodbye.\n" and reply.is_closed()
     expect send("second", "ann\n").contains("Hello, ann.")
     close("second")
+    wait(301s)
     expect send("third", "ann\n").contains("Hello, ann.")
   })
 }
@@ -667,6 +668,7 @@ test "whoever takes a freed name gets another key" with scenarios {
   with_server(() => {
     key = arrive_for_key("ann")
     close("ann")
+    wait(301s)
     expect arrive_for_key("ann") != key
   })
 }
@@ -945,7 +947,7 @@ test "a lone player comes back to the same nest, and each drop gets five minutes
   })
 }
 
-test "a player who's cut off outside a game leaves at once" with scenarios {
+test "a player who's cut off outside a game leaves the room at once, and just once" with scenarios {
   with_server(() => {
     for name in ["bob", "cy"] { arrive(name) }
     _ = send("bob", "new\n")
@@ -953,6 +955,8 @@ test "a player who's cut off outside a game leaves at once" with scenarios {
     _ = receive("bob")
     close("cy")
     expect receive("bob") == "cy has left.\n"
+    wait(301s)
+    expect receive("bob") == ""
     arrive("cy")
   })
 }
