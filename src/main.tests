@@ -1098,6 +1098,41 @@ test "a player who's away at the end gets the ending, unless another game has st
   })
 }
 
+// Plays a game of two up to its last move, which is the first player's.
+fn reach_last_move(first: Str, second: Str) {
+  for _ in 0..6 {
+    for name in [first, second] { _ = take_turns(name) }
+  }
+
+  _ = receive(first)
+}
+
+fn make_last_move(connection: Str) -> Text {
+  ending = move_once(connection).cut('\n').1 else panic("no ending")
+  expect ending.starts_with("\nEvery crossing is decided.") and ending.contains(" owned ")
+  ending
+}
+
+test "a player who's cut off just after the last move gets the ending, until they enter a room"
+    with scenarios {
+  with_server(() => {
+    (first, second) = start_pair_with_keys()
+    reach_last_move(first.name, second.name)
+    ending = make_last_move(first.name)
+    close(second.name)
+    expect receive(first.name) == "{second.name} has left.\n"
+    expect send(first.name, "leave\n") == "You've left room 1.\n"
+
+    welcome = "Welcome back, {second.name}.\n"
+    expect second.come_back("new") == welcome + ending
+    expect send("new", "join 1\n") == "There's no room 1.\n"
+    close("new")
+    expect second.come_back("new") == welcome + ending
+    _ = send("new", "new\n")
+    expect second.come_back("other") == "{welcome}You're in room 2: {second.name}.\n"
+  })
+}
+
 const not_plain = "A message is up to 200 plain characters.\n"
 const nobody = "Nobody by that name is connected.\n"
 
