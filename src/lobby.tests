@@ -524,10 +524,8 @@ fn Lobby.undergo(edit self, name: Str, mishap: Mishap) {
   }
 }
 
-// Three players begin in one game, and a fourth in another.
-test "whoever drops or comes back, rooms and counts stay right, and keys stay secret" (
-  steps: List<(Who, Mishap)>,
-) {
+// Three players are in one game, a fourth is in another, and the fifth is in no room.
+fn lobby_with_two_games() -> Lobby {
   var state = Lobby {}, tx = Tx.for_test()
   for who in Who.all { _ = state.arrive(edit tx, who.name) }
   for (name, line) in [("ann", "new"), ("bob", "join 1"), ("cy", "join 1"), ("ann", "start")] {
@@ -535,6 +533,13 @@ test "whoever drops or comes back, rooms and counts stay right, and keys stay se
   }
 
   _ = state.type_line("dee", "start")
+  state
+}
+
+test "whoever drops or comes back, rooms and counts stay right, and keys stay secret" (
+  steps: List<(Who, Mishap)>,
+) {
+  var state = lobby_with_two_games()
   for (who, mishap) in steps {
     was = copy state
     state.undergo(who.name, mishap)
@@ -565,6 +570,40 @@ test "whoever drops or comes back, rooms and counts stay right, and keys stay se
     }
 
     for name in state.players.keys() { _ = state.drain(name) }
+  }
+}
+
+// What the player would be told on coming back now, below the welcome and their room.
+fn recap_for(take state: Lobby, name: Str) -> Text {
+  state.players.at_to_edit(name).returns = rate_limit.Window.new()
+  recap = state.bring_back(name).strip_prefix("Welcome back, {name}.\n") else panic("no welcome")
+  if state.players.at(name).room is none { return recap }
+  recap.cut('\n').1 else panic("no room")
+}
+
+// The model is what each player in no room is owed.
+test "however a player is put out, they're owed what they'd have got, until they enter a room" (
+  is_over: Bool,
+  steps: List<(Who, Mishap)>,
+) {
+  var state = lobby_with_two_games(), owed = Map<Who, Text>()
+  if is_over { state.undergo("ann", :finish_game) }
+  for (who, mishap) in steps {
+    was = copy state
+    state.undergo(who.name, mishap)
+    for other in Who.all {
+      name = other.name
+      _ = state.drain(name)
+      if state.players.at(name).room is not none or state.key_of(name) != was.key_of(name) {
+        _ = owed.swap_remove(other)
+      } else if was.players.at(name).room is not none and state.is_away(name) {
+        owed[other] = recap_for(was, name)
+      }
+
+      if state.players.at(name).room is none {
+        expect recap_for(state, name) == (owed.get(other) else "")
+      }
+    }
   }
 }
 
