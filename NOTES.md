@@ -77,6 +77,9 @@
   had a seat when it ended, even if they've been out of the room since. A new owner of the name
   doesn't. Nothing else that they missed is repeated. It isn't a join, so it needs no code and isn't
   one of the room's 30.
+- A player who was put out of a room while away comes back in no room, and needs the code to enter a
+  private one. They get the ending, if any, that they'd have got just before they were put out. They
+  get it on each return until they next enter a room, even if theirs has closed or played again.
 - A key also works while the player's old connection is open. That one is closed, nothing more that
   it sends has any effect, and the others hear nothing.
 - A player may come back ten times in any minute, whether or not they were away. A wrong key gets

@@ -35,6 +35,7 @@ data Player {
   status: Status = :connected,
   outbox: Outbox = Outbox {},
   room: Size? = none,
+  kept_ending: Text? = none,  // from the room that they were put out of, until they enter one
   returns: rate_limit.Window = rate_limit.Window.new(),
   messages_heard: rate_limit.Window = rate_limit.Window.new(),
 }
@@ -155,6 +156,8 @@ pub fn Lobby.come_back(edit self, edit tx: Tx, name: Str, given: Str) -> Session
     @rooms.at(number).catch_up(edit notices, @member(name))
     if was_away { @rooms.at(number).announce(edit notices, name, "is back.") }
     @deliver(edit tx, notices)
+  } else if @players.at(name).kept_ending is some(ending) {
+    @tell(edit tx, name, ending)
   }
 
   session
@@ -219,7 +222,7 @@ fn Lobby.go_away(edit self, edit tx: Tx, name: Str) {
   player.status = :away(Clock.monotonic())
   player.outbox = Outbox {}
   number = player.room else return
-  if not @rooms.at(number).is_playing() { return @leave_room(edit tx, name, number) }
+  if not @rooms.at(number).is_playing() { return @put_out(edit tx, name, number) }
 
   // The room isn't changed at all, so its game and its turn clock go on as if the player were
   // there.
@@ -227,6 +230,14 @@ fn Lobby.go_away(edit self, edit tx: Tx, name: Str) {
   @rooms.at(number)
     .announce(edit notices, name, "is cut off. The seat is kept for {away_minutes} minutes.")
   @deliver(edit tx, notices)
+}
+
+// Takes an away player out of their room between games. The room may close or play again before
+// they're back, so they take its ending with them.
+fn Lobby.put_out(edit self, edit tx: Tx, name: Str, number: Size) {
+  ending: Text? = @rooms.at(number).ending_for(@member(name))
+  @players.at_to_edit(name).kept_ending = ending
+  @leave_room(edit tx, name, number)
 }
 
 fn Lobby.depart(edit self, edit tx: Tx, name: Str) {
@@ -420,7 +431,9 @@ fn Lobby.enter_room(edit self, edit tx: Tx, name: Str, number: Size, code: Text?
 
   member = @member(name)
   @change_room(edit tx, number, (place, notices) => place.join(edit notices, member))
-  @players.at_to_edit(name).room = number
+  edit player = @players.at_to_edit(name)
+  player.room = number
+  player.kept_ending = none
 }
 
 fn Lobby.leave_room(edit self, edit tx: Tx, name: Str, number: Size) {

@@ -11,6 +11,7 @@ fn Player.is_same_as(self, other: Player) -> Bool {
   now = Clock.monotonic()
   (@id, @key, @session, @status, @outbox, @room)
       == (other.id, other.key, other.session, other.status, other.outbox, other.room)
+    and @kept_ending == other.kept_ending
     and @returns.remaining(return_limit, now) == other.returns.remaining(return_limit, now)
     and @messages_heard.remaining(message_limit, now)
       == other.messages_heard.remaining(message_limit, now)

@@ -101,9 +101,15 @@ pub fn Room.catch_up(self, edit notices: List<Notice>, member: Member) {
   if @round is some(current) {
     if current.moves != "" { notices.push(Notice { to, text: current.moves.trim_end() }) }
     current.look(edit notices, to)
-  } else if @last_ending is some(ending) and ending.seated.has(member) {
-    notices.push(Notice { to, text: ending.text })
+  } else if @ending_for(member) is some(text) {
+    notices.push(Notice { to, text })
   }
+}
+
+// The ending of the last game that was finished, if this member had a seat at its end.
+pub fn Room.ending_for(self, member: Member) -> Str? {
+  ending = try @last_ending
+  if ending.seated.has(member) { ending.text } else { none }
 }
 
 // With no `birds`, the members play each other, or a lone member plays one computer bird.
