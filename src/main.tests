@@ -687,10 +687,11 @@ fn sign_in(connection: Str, line: Str) -> Text {
 // The order of turns is random, so a test names its players by that order.
 data Seated { name: Text, key: Text }
 
-fn start_pair_with_keys() -> (Seated, Seated) {
+fn start_pair_with_keys(is_private: Bool = true) -> (Seated, Seated) {
   [ann, bob] = ["ann", "bob"].map(name => Seated { name, key: arrive_for_key(name) })
     else panic("not two players")
-  _ = send("bob", "join 1 {open_private("ann", 1)}\n")
+  invitation = send("ann", if is_private { "new private\n" } else { "new\n" })
+  _ = send("bob", invitation.cut_text("Friends can type: ").1 else panic("no invitation"))
   opening = send("ann", "start\n")
   _ = receive("bob")
   if opening.contains("Order of turns: ann, bob.") { (ann, bob) } else { (bob, ann) }
@@ -1130,6 +1131,36 @@ test "a player who's cut off just after the last move gets the ending, until the
     expect second.come_back("new") == welcome + ending
     _ = send("new", "new\n")
     expect second.come_back("other") == "{welcome}You're in room 2: {second.name}.\n"
+  })
+}
+
+test "a stranger's new game takes neither an away player's five minutes nor their ending"
+    with scenarios {
+  with_server(() => {
+    (first, second) = start_pair_with_keys(is_private: false)
+    reach_last_move(first.name, second.name)
+    start = checkpoint()
+    close(second.name)
+    expect receive(first.name) == cut_off(second.name)
+    ending = make_last_move(first.name)
+    _ = send(first.name, "leave\n")
+
+    arrive("eve")
+    _ = send("eve", "join 1\n")
+    wait_until(start, 1m)
+    expect send("eve", "start\n").starts_with("{second.name} has left.\n\nThe grass is scattered.")
+    expect take_turns("eve").contains("robo-1 owned ")
+    if each(true, false) {
+      wait_until(start, 4m)
+      expect second.come_back("new") == "Welcome back, {second.name}.\n{ending}"
+    } else {
+      wait_until(start, 4m + 50s)
+      expect sign_in("stranger", second.name) == taken
+      wait_until(start, 5m + 10s)
+      expect second.come_back("new") == misfit
+    }
+
+    expect receive("eve") == ""
   })
 }
 
