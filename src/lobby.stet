@@ -270,12 +270,8 @@ fn Lobby.run(edit self, edit tx: Tx, name: Str, order: Command) fails Rejected {
     }
   }
 
-  // No command takes the place of another player who's connected.
-  claim every other: Text {
-    other == name
-      or old @players.get(other)?.status is some(:away(_))
-      or keeps_place(old self, self, other)
-  }
+  // No command takes another player's name or key, or changes how long they've been away.
+  claim every other: Text { other == name or keeps_place(old self, self, other) }
 
   // A room that's asked for as private is private, with a code that nobody could have known.
   claim if succeeds and order is :new_private {

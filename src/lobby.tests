@@ -479,7 +479,7 @@ test "however fast the others drop and come back, they can't make a player fall 
   expect not outbox.is_last and outbox.text.count(" is back.") == 30
 }
 
-type Mishap = drop | give_key_of(Who) | time_up | finish_game | quit | other(Action)
+type Mishap = drop | give_key_of(Who) | time_up | start | finish_game | quit | other(Action)
 
 fn Lobby.is_away(self, name: Str) -> Bool { @players.at(name).status is :away(_) }
 
@@ -516,8 +516,9 @@ fn Lobby.undergo(edit self, name: Str, mishap: Mishap) {
       @cut_off(name)
       expect not @players.has(name)
     }
+    :start if not @is_away(name) => @try_line(name, "start")
     :other(action) if not @is_away(name) => @act(name, action)
-    :quit | :other(_) => {}
+    :quit | :start | :other(_) => {}
   }
 
   for who in Who.all {
@@ -525,8 +526,11 @@ fn Lobby.undergo(edit self, name: Str, mishap: Mishap) {
   }
 }
 
+// Steps alone would seldom finish a game while someone is away.
+type Stage = playing | over | over_without(Who)
+
 // Three players are in one game, a fourth is in another, and the fifth is in no room.
-fn lobby_with_two_games() -> Lobby {
+fn lobby_with_two_games(stage: Stage) -> Lobby {
   var state = Lobby {}, tx = Tx.for_test()
   for who in Who.all { _ = state.arrive(edit tx, who.name) }
   for (name, line) in [("ann", "new"), ("bob", "join 1"), ("cy", "join 1"), ("ann", "start")] {
@@ -534,13 +538,16 @@ fn lobby_with_two_games() -> Lobby {
   }
 
   _ = state.type_line("dee", "start")
+  if stage is :over_without(who) { state.undergo(who.name, :drop) }
+  if stage is not :playing { state.undergo("ann", :finish_game) }
   state
 }
 
 test "whoever drops or comes back, rooms and counts stay right, and keys stay secret" (
+  stage: Stage,
   steps: List<(Who, Mishap)>,
 ) {
-  var state = lobby_with_two_games()
+  var state = lobby_with_two_games(stage)
   for (who, mishap) in steps {
     was = copy state
     state.undergo(who.name, mishap)
@@ -554,9 +561,11 @@ test "whoever drops or comes back, rooms and counts stay right, and keys stay se
       key = state.key_of(name)
       expect not state.players.any((owner, it) => owner != name and it.outbox.text.contains(key))
 
-      // Nothing that another player does takes the place of one who's connected.
-      if other != who and not was.is_away(name) {
-        expect state.is_current(was.session_of(name)) and key == was.key_of(name)
+      // Nothing that another player does takes this one's place, or changes their time away.
+      if other != who {
+        before = was.players.at(name)
+        expect (player.key, player.session, player.status)
+          == (before.key, before.session, before.status)
       }
 
       if other == who and mishap is :drop and not was.is_away(name) {
@@ -584,11 +593,10 @@ fn recap_for(take state: Lobby, name: Str) -> Text {
 
 // The model is what each player in no room is owed.
 test "however a player is put out, they're owed what they'd have got, until they enter a room" (
-  is_over: Bool,
+  stage: Stage,
   steps: List<(Who, Mishap)>,
 ) {
-  var state = lobby_with_two_games(), owed = Map<Who, Text>()
-  if is_over { state.undergo("ann", :finish_game) }
+  var state = lobby_with_two_games(stage), owed = Map<Who, Text>()
   for (who, mishap) in steps {
     was = copy state
     state.undergo(who.name, mishap)
