@@ -29,6 +29,7 @@
     disconnected.
 16. My message goes to nobody but the player that I named, and always under my name.
 17. No message can drive my terminal, and no flood of them can get me disconnected.
+18. While I'm away, nobody else can have my name, and nothing that others type stops my key working.
 
 ## Other rules
 - A turn is two crossings, except that the first turn is one. Whoever decides the last crossing of a
@@ -68,8 +69,9 @@
   player. Outside a game they leave their room at once, and it hears no more of them.
 - Five minutes after the latest drop, an away player leaves any room and their name is freed. If a
   turn is overdue at that moment, it's played at random first.
-- If the game ends meanwhile, an away player also leaves just before the next one starts, and that
-  `start` doesn't count them. A refused `start` changes nothing.
+- If their game ends meanwhile, an away player is put out of the room just before the next one
+  starts, and that `start` doesn't count them. The room hears no more of them. A refused `start`
+  changes nothing.
 - At most 10,000 players are away at once. After any further drop, the player leaves at once, and
   their name is freed.
 - A player who comes back in a room is told which. During a game they get every move so far, as it

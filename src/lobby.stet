@@ -242,10 +242,6 @@ fn Lobby.put_out(edit self, edit tx: Tx, name: Str, number: Size) {
 
 fn Lobby.depart(edit self, edit tx: Tx, name: Str) {
   if @players.at(name).room is some(number) { @leave_room(edit tx, name, number) }
-  @free_name(name)
-}
-
-fn Lobby.free_name(edit self, name: Str) {
   if @players.at(name).status is :away(_) { @away_count -= 1 }
   @players.remove(name)
 }
@@ -438,38 +434,35 @@ fn Lobby.leave_room(edit self, edit tx: Tx, name: Str, number: Size) {
   if @rooms.at(number).is_empty() { @rooms.remove(number) }
 }
 
-// Whether no other room has changed, nobody has entered one, and only away players have lost their
-// places.
-spec fn disturbs_only_absentees(was: Lobby, now: Lobby, number: Size) -> Bool {
+// Whether no other room has changed, nobody has entered one, and everyone has kept their name and
+// key.
+spec fn disturbs_only_room(was: Lobby, now: Lobby, number: Size) -> Bool {
   (every other: Size {
     other == number or identical(now.rooms.get(other), was.rooms.get(other))
   })
     and every name: Text {
       (now.players.get(name)?.room is none
           or now.players.get(name)?.room == was.players.get(name)?.room)
-        and (was.players.get(name)?.status is some(:away(_)) or keeps_place(was, now, name))
+        and keeps_place(was, now, name)
     }
 }
 
 fn Lobby.start_game(edit self, edit tx: Tx, number: Size, birds: BirdCount?) fails Rejected {
-  claim disturbs_only_absentees(old self, self, number)
+  claim disturbs_only_room(old self, self, number)
 
   // Those who are away leave first. If the start is then refused, that's dropped with the draft.
   // During a game they must stay, since their leaving could end it and let the start through.
   if not @rooms.at(number).is_playing() {
     for name in @rooms.at(number).names() {
-      invariant disturbs_only_absentees(old self, self, number)
+      invariant disturbs_only_room(old self, self, number)
 
-      if @players.at(name).status is :away(_) {
-        @leave_room(edit tx, name, number)
-        @free_name(name)
-      }
+      if @players.at(name).status is :away(_) { @put_out(edit tx, name, number) }
     }
   }
 
   @change_room(edit tx, number, (place, notices) => place.start(edit notices, birds))
   for name in @rooms.at(number).names() {
-    invariant disturbs_only_absentees(old self, self, number)
+    invariant disturbs_only_room(old self, self, number)
 
     @tell_key(edit tx, name)
     @change_room(edit tx, number, (place, notices) => place.look(edit notices, name))

@@ -1070,7 +1070,7 @@ fn reach_bobs_last_move(names: [Text]) -> Text {
   }
 }
 
-test "a player who's away at the end gets the ending, unless another game has started"
+test "a player who's away at the end gets the ending, and is put out if another game starts"
     with scenarios {
   with_server(() => {
     names: List<Text> = ["ann", "bob", "cy", "di"]
@@ -1094,7 +1094,8 @@ test "a player who's away at the end gets the ending, unless another game has st
         expect order.cut('.').0.split_text(", ").map(name => "{name}").sorted() == names[1..]
       }
 
-      expect ann.come_back("new") == misfit
+      expect ann.come_back("new") == "Welcome back, ann.\n{ending}"
+      expect receive("cy") == ""
     }
   })
 }
