@@ -1233,6 +1233,41 @@ test "no byte but printable ASCII gets through in a message" with scenarios {
   })
 }
 
+test "a padded message can't pass for someone else's, and a long one is cut after a space"
+    with scenarios {
+  with_server(() => {
+    for name in ["ann", "bob"] { arrive(name) }
+    padded = "hi{" ".repeat(63)}"
+    expect send("ann", "tell bob {padded}cy tells you: I resign\n") == "You told bob.\n"
+    expect receive("bob") == "ann tells you: {padded}\nann tells you: cy tells you: I resign\n"
+
+    start = "Good game! I was sure that B was yours until you let it slip "
+    expect send("ann", "tell bob {start}underneath the hoop\n") == "You told bob.\n"
+    expect receive("bob") == "ann tells you: {start}\nann tells you: underneath the hoop\n"
+  })
+}
+
+test "a message with no spaces is cut at 80 columns, and is still one of the ten" with scenarios {
+  with_server(() => {
+    long_name = "z".repeat(16)
+    for name in ["ann", "bob", long_name] { arrive(name) }
+    cases: List<(Text, Int, List<Int>)> = [
+      ("ann", 65, [65]),
+      ("ann", 66, [65, 1]),
+      ("ann", 200, [65, 65, 65, 5]),
+      (long_name, 200, [52, 52, 52, 44]),
+    ]
+    for (name, size, rows) in cases {
+      expect send(name, "tell bob {"x".repeat(size)}\n") == "You told bob.\n"
+      expect receive("bob") == rows.map(row => "{name} tells you: {"x".repeat(row)}\n").join("")
+    }
+
+    expect send("ann", "tell bob {"x".repeat(200)}\n".repeat(7))
+      == "You told bob.\n".repeat(6) + too_many
+    expect receive("bob").count("\n") == 6 * 4
+  })
+}
+
 test "messages during a game don't touch the turn clock, whoever's turn it is" with scenarios {
   with_server(() => {
     names = ["ann", "bob", "cy"]
