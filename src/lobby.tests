@@ -707,3 +707,43 @@ test "a message is refused only once its player is over 16 KB behind" {
   expect state.answer("p0", "tell p1 hi") == "You told p1.\n"
   expect state.answer("p0", "tell p1 hi").starts_with("p1 has had too many messages.")
 }
+
+type NameSize = Int where 1 <= it <= 16
+type Run = Int where 0 <= it <= 70
+
+// The rows in which a terminal of 80 columns shows this text.
+fn screen_rows(text: Str) -> List<Text> {
+  text.lines().flat_map(line => line.bytes.chunks(80).map(row => row.utf8_lossy()))
+}
+
+// A message is made of runs of letters and runs of spaces.
+test "in 80 columns, every row of a message is under its sender's name, and nothing is dropped" (
+  name_size: NameSize,
+  runs: [(Run, Run); 8],
+) {
+  var state = Lobby {}, tx = Tx.for_test()
+  name = "a".repeat(name_size)
+  for each in [name, "bob"] { _ = state.arrive(edit tx, each) }
+  _ = state.drain("bob")
+  words = runs.map(((letters, spaces)) => "x".repeat(letters) + " ".repeat(spaces)).join("")
+  message: Text = "!{words}".first_bytes(200).trim()
+  expect state.answer(name, "tell bob {message}") == "You told bob.\n"
+
+  var rest = copy message
+  for row in screen_rows(state.drain("bob").text) {
+    piece = row.strip_prefix("{name} tells you: ") else panic("a row has no name: {row}")
+    expect rest.starts_with(piece)
+
+    // Unless the rest fits, the row ends with the last space that fits, or else is full.
+    fits: Text = rest.first_bytes(80 - (row.size - piece.size))
+    if fits == rest or not fits.has(' ') {
+      expect piece == fits
+    } else {
+      expect piece.ends_with(" ") and not fits[piece.size..].has(' ')
+    }
+
+    rest = rest[piece.size..]
+  }
+
+  expect rest == ""
+}
