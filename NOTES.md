@@ -30,6 +30,7 @@
 16. My message goes to nobody but the player that I named, and always under my name.
 17. No message can drive my terminal, and no flood of them can get me disconnected.
 18. While I'm away, nobody else can have my name, and nothing that others type stops my key working.
+19. In 80 columns, every row of a message is under its sender's name.
 
 ## Other rules
 - A turn is two crossings, except that the first turn is one. Whoever decides the last crossing of a
@@ -89,6 +90,10 @@
 - A message is the rest of a `tell` line, without the ASCII white space at its ends. It's refused
   for the first of these that applies: it has no name or no text, it isn't up to 200 printable ASCII
   characters, it's to its sender, nobody by that name is connected, or they've had too many.
+- A message that would make a line of over 80 characters arrives as consecutive lines, which each
+  begin `ann tells you: ` and have at most 80 in all. While the rest doesn't fit, it's cut just
+  after the last space that fits, or at the limit if there's none. No character is dropped. It
+  counts as one message, and its sender is answered once.
 - For a message, a player isn't connected if they're away or have been told goodbye, or if they're
   in a private room that the sender isn't in. Having been in that room before makes no difference.
 - A player hears ten messages in any minute, from all senders together. Refused ones aren't among

@@ -5,6 +5,7 @@ import shared_state { SharedState, Table, Tx, Visitor }
 import tasks
 import ./command { Command, Message, Rejected }
 import ./key { PlayerKey }
+import ./message { as_heard, is_printable }
 import ./room { Member, Room }
 import ./round { Notice }
 import ./scatter { BirdCount }
@@ -323,13 +324,11 @@ fn Lobby.run(edit self, edit tx: Tx, name: Str, order: Command) fails Rejected {
   }
 }
 
-spec fn is_printable(byte: u8) -> Bool { 0x20 <= byte <= 0x7e }
-
 fn Lobby.send_message(edit self, edit tx: Tx, name: Str, to: Str, message: Message) fails Rejected {
-  // The player who's named gets one line, under the sender's name, and nobody else gets anything.
-  // That a name is at most 16 letters or digits is checked on signing in.
+  // The player who's named gets the message, under the sender's name, and nobody else gets
+  // anything. That a name is at most 16 letters or digits is checked on signing in.
   claim if succeeds and name.size <= 16 {
-    @players.at(to).outbox.text == old @players.at(to).outbox.text + "{name} tells you: {message}\n"
+    @players.at(to).outbox.text == old @players.at(to).outbox.text + as_heard(name, message) + "\n"
   }
 
   claim every other: Text {
@@ -340,8 +339,8 @@ fn Lobby.send_message(edit self, edit tx: Tx, name: Str, to: Str, message: Messa
 
   // It can't drive their terminal, or be what puts them too far behind.
   claim if succeeds and name.size <= 16 and every byte in name.bytes { is_printable(byte) } {
-    every at in old @players.at(to).outbox.text.size..@players.at(to).outbox.text.size - 1 {
-      is_printable(@players.at(to).outbox.text[at])
+    every at in old @players.at(to).outbox.text.size..@players.at(to).outbox.text.size {
+      is_printable(@players.at(to).outbox.text[at]) or @players.at(to).outbox.text[at] == '\n'
     }
   }
 
@@ -369,7 +368,7 @@ fn Lobby.send_message(edit self, edit tx: Tx, name: Str, to: Str, message: Messa
   }
 
   @players.at_to_edit(to).messages_heard = heard
-  @tell(edit tx, to, "{name} tells you: {message}")
+  @tell(edit tx, to, as_heard(name, message))
   @tell(edit tx, name, "You told {to}.")
 }
 

@@ -1210,7 +1210,7 @@ test "a refused message gets the first reason that applies, and tells nobody els
     }
 
     expect send("ann", "tell bob {"x".repeat(248)}\n") == "That line is too long.\n"
-    expect receive("bob") == "ann tells you: {longest}\n"
+    expect receive("bob") == "ann tells you: {longest[..65]}\n".repeat(3) + "ann tells you: xxxxx\n"
   })
 }
 
@@ -1229,7 +1229,8 @@ test "no byte but printable ASCII gets through in a message" with scenarios {
     }
 
     expect send("ann", "tell bob a{printable}\r\n") == "You told bob.\n"
-    expect receive("bob") == "ann tells you: a{printable}\n"
+    expect receive("bob")
+      == "ann tells you: a \nann tells you: {printable[1..66]}\nann tells you: {printable[66..]}\n"
   })
 }
 

@@ -72,7 +72,8 @@ fn flood(port: net.Port) {
 
   target.send("leave\n")
   for _ in 0..10 {
-    if read_after(edit target, " tells you: ") != message { panic("a message was changed") }
+    pieces = List.filled_by(4, _ => read_after(edit target, " tells you: "))
+    if pieces.join("") != message { panic("a message was changed") }
   }
 
   if sent != 10 or target.read_line(256) != "You aren't in a room." {
