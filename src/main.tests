@@ -1,7 +1,9 @@
 // These tests run the real main on a simulated network and clock, so a wait takes no time and a
 // race can be repeated.
+import net
 import sim
 import tasks
+import server/listener
 import server/scenarios { checkpoint, close, send_sigterm, wait, write_bytes, write_bytes_until }
 
 fn with_server(scenario: fn()) {
@@ -1410,5 +1412,35 @@ test "a stranger can't use up the ten messages of a private room's member, or le
     expect send("eve", "tell bob hi\n".repeat(10)) == nobody.repeat(10)
     expect send("ann", "tell bob hi\n".repeat(11)) == "You told bob.\n".repeat(10) + too_many
     expect send("eve", "tell bob hi\n") == nobody
+  })
+}
+
+// Connects from another machine, gives a name and is cut off. Returns the player's key.
+fn arrive_and_drop(machine: Str, name: Str) -> Text {
+  scenarios.host(machine).run_function(() => {
+    socket = net.connect(net.any_host(scenarios.main_host().address()), 8090)
+    var connection = listener.wrap_outgoing(socket.id(), 30s)
+    connection.send("{name}\n")
+    loop {
+      line = connection.read_line(256).utf8_lossy()
+      if line.cut_text("as your name: {name} ").1 is some(key) { return "{key}" }
+    }
+  })
+}
+
+// The stranger's players start no games, which would make this far slower. slow/away.stet's do.
+test "with 10,000 away from one address, a player at another is still kept" with scenarios {
+  set_time_limit(300s)
+  scenarios.run(main, settings: ["--listen", "0.0.0.0:8090"], () => {
+    keys = List.filled_by(10_001, i => arrive_and_drop("stranger", "p{i}"))
+    wait(1s)
+    expect sign_in("last", "p10000 {keys[10_000]}") == misfit
+
+    (first, second) = start_pair_with_keys()
+    board = send(first.name, "look\n")
+    close(first.name)
+    expect receive(second.name) == cut_off(first.name)
+    expect first.come_back("new") == first.welcome() + board
+    expect sign_in("earliest", "p0 {keys[0]}") == "Welcome back, p0.\n"
   })
 }
