@@ -26,8 +26,11 @@ pub data Outbox { text: Text = "", is_last: Bool = false }
 // sessions have the same number, so an old one can't act for the name's next owner either.
 pub type Session { pub readonly name: Text, number: Size }
 
+// Stands for the IPv4 address, or the IPv6 network, that a connection came from.
+pub type Source = u64
+
 // A player who's away has no connection. One who has quit stays only to be told goodbye.
-type Status = connected | away(since: MonotonicTime) | quitting
+type Status = connected | away(since: MonotonicTime, source: Source) | quitting
 
 data Player {
   id: Size,  // the number of their first session
@@ -42,7 +45,7 @@ data Player {
 }
 
 fn Player.is_gone_too_long(self, now: MonotonicTime) -> Bool {
-  @status is :away(since) and now - since >= 1m * away_minutes
+  @status is :away(since, _) and now - since >= 1m * away_minutes
 }
 
 pub shared port Shared = SharedState<Lobby>
@@ -138,7 +141,7 @@ pub fn Lobby.come_back(edit self, edit tx: Tx, name: Str, given: Str) -> Session
 
   session = @open_session(name)
   edit player = @players.at_to_edit(name)
-  was_away = player.status is :away(_)
+  was_away = player.status is :away(_, _)
   player = Player {
     ..player,
     session: session.number,
@@ -172,7 +175,7 @@ fn Lobby.open_session(edit self, name: Str) -> Session {
 fn Lobby.is_current(self, session: Session) -> Bool {
   @players.get(session.name) is some(player)
     and player.session == session.number
-    and player.status is not :away(_)
+    and player.status is not :away(_, _)
 }
 
 fn Lobby.tell_key(edit self, edit tx: Tx, name: Str) {
@@ -185,7 +188,7 @@ fn Lobby.tell_key(edit self, edit tx: Tx, name: Str) {
 }
 
 // Called when a connection ends, for whatever reason.
-pub fn Lobby.hang_up(edit self, edit tx: Tx, session: Session) {
+pub fn Lobby.hang_up(edit self, edit tx: Tx, session: Session, source: Source) {
   claim if not (old self).is_current(session) { identical(self, old self) }
   claim every other: Text { other == session.name or keeps_place(old self, self, other) }
 
@@ -195,7 +198,7 @@ pub fn Lobby.hang_up(edit self, edit tx: Tx, session: Session) {
       and was.status is :connected
       and old @away_count < 10_000 {
     @players.get(session.name) is some(now)
-      and now.status is :away(_)
+      and now.status is :away(_, _)
       and (now.id, now.key) == (was.id, was.key)
   }
 
@@ -211,16 +214,16 @@ pub fn Lobby.hang_up(edit self, edit tx: Tx, session: Session) {
 
   if not @is_current(session) { return }
   if @players.at(session.name).status is :connected and @away_count < max_away {
-    @go_away(edit tx, session.name)
+    @go_away(edit tx, session.name, source)
   } else {
     @depart(edit tx, session.name)
   }
 }
 
-fn Lobby.go_away(edit self, edit tx: Tx, name: Str) {
+fn Lobby.go_away(edit self, edit tx: Tx, name: Str, source: Source) {
   @away_count += 1
   edit player = @players.at_to_edit(name)
-  player.status = :away(Clock.monotonic())
+  player.status = :away(Clock.monotonic(), source)
   player.outbox = Outbox {}
   number = player.room else return
   if not @rooms.at(number).is_playing() { return @put_out(edit tx, name, number) }
@@ -243,7 +246,7 @@ fn Lobby.put_out(edit self, edit tx: Tx, name: Str, number: Size) {
 
 fn Lobby.depart(edit self, edit tx: Tx, name: Str) {
   if @players.at(name).room is some(number) { @leave_room(edit tx, name, number) }
-  if @players.at(name).status is :away(_) { @away_count -= 1 }
+  if @players.at(name).status is :away(_, _) { @away_count -= 1 }
   @players.remove(name)
 }
 
@@ -455,7 +458,7 @@ fn Lobby.start_game(edit self, edit tx: Tx, number: Size, birds: BirdCount?) fai
     for name in @rooms.at(number).names() {
       invariant disturbs_only_room(old self, self, number)
 
-      if @players.at(name).status is :away(_) { @put_out(edit tx, name, number) }
+      if @players.at(name).status is :away(_, _) { @put_out(edit tx, name, number) }
     }
   }
 
@@ -511,7 +514,7 @@ fn Lobby.give_up_on(edit self, edit tx: Tx, name: Str, now: MonotonicTime) {
   // The clock takes nobody's name or key until they've been away for five minutes.
   claim every other: Text {
     keeps_place(old self, self, other)
-      or (old @players.get(other)?.status is some(:away(since)) and now - since >= 5m)
+      or (old @players.get(other)?.status is some(:away(since, _)) and now - since >= 5m)
   }
 
   if not (@players.get(name) is some(player) and player.is_gone_too_long(now)) { return }
@@ -557,7 +560,7 @@ fn Lobby.deliver(edit self, edit tx: Tx, notices: [Notice]) {
 // Queues one or more lines for a player. It never waits, so a slow reader delays nobody else.
 fn Lobby.tell(edit self, edit tx: Tx, name: Str, lines: Str) {
   edit player = @players.at_to_edit(name)
-  if player.status is :away(_) or player.outbox.is_last { return }
+  if player.status is :away(_, _) or player.outbox.is_last { return }
   edit outbox = player.outbox
   outbox.is_last = outbox.text.size + lines.size > max_outbox_size
   outbox.text.add(if outbox.is_last { "You fell too far behind. Goodbye.\n" } else { "{lines}\n" })

@@ -328,7 +328,7 @@ test "a replaced connection can't act, be answered or hang up, even for the name
   expect state.has_output(replaced)
   expect state.take_outbox(replaced)
     == Outbox { text: "You've connected from somewhere else. Goodbye.\n", is_last: true }
-  state.hang_up(edit tx, replaced)
+  state.hang_up(edit tx, replaced, 0)
   for name in ["p0", "p1"] {
     expect state.players.at(name).is_same_as(was.players.at(name))
   }
@@ -412,9 +412,9 @@ test "between games, the last ending is repeated just to those who had a seat wh
   expect state.bring_back("p2") == "Welcome back, p2.\n{place}{next_ending}"
 }
 
-fn Lobby.cut_off(edit self, name: Str) {
+fn Lobby.cut_off(edit self, name: Str, source: Source = 0) {
   var tx = Tx.for_test()
-  @hang_up(edit tx, @session_of(name))
+  @hang_up(edit tx, @session_of(name), source)
 }
 
 test "a start during a game doesn't put out an away player, even one who has the last move" {
@@ -465,6 +465,70 @@ test "with 10,000 players away, a drop is a departure, until one of them comes b
   expect state.drain("p0").text.ends_with("p3 is cut off. The seat is kept for 5 minutes.\n")
 }
 
+// A new player is cut off. Returns whether they're kept.
+fn Lobby.arrive_and_drop(edit self, name: Str, source: Source) -> Bool {
+  var tx = Tx.for_test()
+  _ = @arrive(edit tx, name)
+  @cut_off(name, source)
+  @players.has(name)
+}
+
+test "past 10,000 away, each address has ten places, up to 12,000 in all" {
+  var state = Lobby {}
+  for i in 0..10_000 { expect state.arrive_and_drop("p{i}", 1) }
+  expect not state.arrive_and_drop("late", 1)
+  for i in 0..11 { expect state.arrive_and_drop("q{i}", 2) == (i < 10) }
+  _ = state.bring_back("q0")
+  expect state.arrive_and_drop("q10", 2) and not state.arrive_and_drop("q11", 2)
+
+  for i in 0..1990 { expect state.arrive_and_drop("r{i}", Source(3 + i / 10)) }
+  expect not state.arrive_and_drop("late", 1000)
+  expect state.players.count((_, it) => it.status is :away(_, _)) == 12_000
+}
+
+type Address = u64 where it < 3
+type Dozen = Int where 0 <= it <= 12
+type Crowding = drops(Address, Dozen) | moves(Dozen, to: Address) | returns(Dozen) | expires(Dozen)
+
+// The model is the list of those who are away, with the address that each dropped from. `others`
+// more are away from elsewhere.
+test "whatever other addresses do, a drop is kept exactly when the limits leave it a place" (
+  is_nearly_full: Bool,
+  steps: List<Crowding>,
+) {
+  others = if is_nearly_full { 11_975 } else { 9_985 }
+  var state = Lobby { away_count: others }, tx = Tx.for_test(), away = List<(Text, Source)>()
+  for number, step in steps {
+    var dropping = List<(Text, Source)>()
+    match step {
+      :drops(source, count) => {
+        dropping = List.filled_by(count, i => ("p{number}n{i}", source))
+        for (name, _) in dropping { _ = state.arrive(edit tx, name) }
+      }
+      :moves(at, source) if at < away.size => {
+        (name, _) = away.remove(at)
+        _ = tasks.sleep(1m)  // so that nobody comes back too often
+        _ = state.bring_back(name)
+        dropping = [(name, source)]
+      }
+      :returns(at) if at < away.size => _ = state.bring_back(away.remove(at).0)
+      :expires(at) if at < away.size =>
+        state.give_up_on(edit tx, away.remove(at).0, Clock.monotonic() + 5m)
+      else => {}
+    }
+
+    for (name, source) in dropping {
+      (total, from_there) = (others + away.size, away.count(it => it.1 == source))
+      state.cut_off(name, source)
+      expect state.players.has(name) == (total < 10_000 or (from_there < 10 and total < 12_000))
+      if state.players.has(name) { away.push((name, source)) }
+    }
+
+    // Nobody was put out to make room.
+    expect away.all(it => state.is_away(it.0))
+  }
+}
+
 // p0 reads nothing, and no time passes.
 test "however fast the others drop and come back, they can't make a player fall too far behind" {
   var state = lobby_in_play(4), tx = Tx.for_test()
@@ -481,7 +545,7 @@ test "however fast the others drop and come back, they can't make a player fall 
 
 type Mishap = drop | give_key_of(Who) | time_up | start | finish_game | quit | other(Action)
 
-fn Lobby.is_away(self, name: Str) -> Bool { @players.at(name).status is :away(_) }
+fn Lobby.is_away(self, name: Str) -> Bool { @players.at(name).status is :away(_, _) }
 
 // The player's board, even if they're away. It's empty if they aren't in a game.
 fn Lobby.board_kept_for(self, name: Str) -> List<Notice> {
@@ -551,7 +615,7 @@ test "whoever drops or comes back, rooms and counts stay right, and keys stay se
   for (who, mishap) in steps {
     was = copy state
     state.undergo(who.name, mishap)
-    expect state.away_count == state.players.count((_, it) => it.status is :away(_))
+    expect state.away_count == state.players.count((_, it) => it.status is :away(_, _))
     for other in Who.all {
       (name, player) = (other.name, state.players.at(other.name))
       listing = state.rooms.keys_where((_, found) => found.names().has(name))

@@ -5,7 +5,7 @@ import shared_state
 import tasks
 import server/listener
 import ./command { Rejected }
-import ./lobby { Session, Shared }
+import ./lobby { Session, Shared, Source }
 import ./room
 
 const max_line_size = 256
@@ -23,10 +23,10 @@ pub const options: listener.Options = listener.Options {
 }
 
 // However the connection ends, even in a panic, this is dropped, and the lobby is told.
-unique type Presence { session: Session } cleanup hang_up(session)
+unique type Presence { session: Session, source: Source } cleanup hang_up(session, source)
 
-fn hang_up(session: Session) {
-  shared_state.change(Shared, (state, tx) => state.hang_up(edit tx, session))
+fn hang_up(session: Session, source: Source) {
+  shared_state.change(Shared, (state, tx) => state.hang_up(edit tx, session, source))
 }
 
 pub fn handle_connection(edit connection: listener.Connection) {
@@ -91,6 +91,7 @@ fn reply(session: Session, lines: Str) {
 }
 
 fn ask_name(edit connection: listener.Connection) -> Presence {
+  source = connection.source()  // It may not be known once the connection has closed.
   connection.send("Over, Under, Hold\nWhat's your name, weaverbird?\n")
   loop {
     connection.mark_idle()
@@ -100,7 +101,7 @@ fn ask_name(edit connection: listener.Connection) -> Presence {
       continue
     }
 
-    return Presence { session }
+    return Presence { session, source }
   }
 }
 
