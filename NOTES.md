@@ -31,6 +31,7 @@
 17. No message can drive my terminal, and no flood of them can get me disconnected.
 18. While I'm away, nobody else can have my name, and nothing that others type stops my key working.
 19. In 80 columns, every row of a message is under its sender's name.
+20. A stranger at one other address can't use up my chance of being kept.
 
 ## Other rules
 - A turn is two crossings, except that the first turn is one. Whoever decides the last crossing of a
@@ -73,8 +74,10 @@
 - If their game ends meanwhile, an away player is put out of the room just before the next one
   starts, and that `start` doesn't count them. The room hears no more of them. A refused `start`
   changes nothing.
-- At most 10,000 players are away at once. After any further drop, the player leaves at once, and
-  their name is freed.
+- Once 10,000 players are away, in games or not, a player who drops is kept only if fewer than ten
+  away players dropped from their address, up to 12,000 in all. Otherwise they leave at once, and
+  their name is freed. Nobody is put out to make room. The address is that of the connection that
+  dropped, and an IPv6 /48 counts as one.
 - A player who comes back in a room is told which. During a game they get every move so far, as it
   was announced, and their board. Between games they get the ending of the room's last game if they
   had a seat when it ended, even if they've been out of the room since. A new owner of the name

@@ -1,4 +1,5 @@
-// Checks the built server with as many players away as it allows, each in the largest game.
+// Checks the built server with as many players away as it allows from one address, each in the
+// largest game.
 //
 // It takes over a minute on a development build, so the gate doesn't run it. After `stet build`:
 //     PROGRAM=tmp/main PORT=7000 stet run slow/away.stet

@@ -13,7 +13,9 @@ import ./scatter { BirdCount }
 const max_outbox_size = 64 << 10  // A player who falls further behind than this is disconnected.
 const max_backlog_for_message = 16 << 10  // The rest of an outbox is kept for the game.
 const max_rooms_listed = 20
-const max_away = 10_000
+const max_away = 12_000
+const max_away_unshared = 10_000  // The places past these are shared out by source.
+const away_share = 10
 pub const away_minutes = 5
 const return_limit = rate_limit.WindowLimit { n: 10, per: 1m }
 const message_limit = rate_limit.WindowLimit { n: 10, per: 1m }
@@ -51,13 +53,14 @@ fn Player.is_gone_too_long(self, now: MonotonicTime) -> Bool {
 pub shared port Shared = SharedState<Lobby>
 
 // A room is removed with its last member, so `max_away` and the listener's limit on connections
-// bound both tables.
+// bound the tables.
 pub type Lobby {
   players: Table<Text, Player> = Table(),
   rooms: Table<Size, Room> = Table(),
   rooms_opened: Size = 0,
   sessions_opened: Size = 0,
   away_count: Size = 0,
+  away_by_source: Table<Source, Size> = Table(),  // A count that falls to 0 is removed.
 }
   // A new room never takes the place of another.
   claim every number: Size {
@@ -82,6 +85,7 @@ spec fn keeps_place(was: Lobby, now: Lobby, name: Text) -> Bool {
 fn Lobby.visit_tables(edit self, edit visitor: Visitor) {
   @players.visit(edit visitor)
   @rooms.visit(edit visitor)
+  @away_by_source.visit(edit visitor)
 }
 
 pub fn new() -> SharedState<Lobby> { shared_state.new(Lobby {}, Lobby.visit_tables) }
@@ -140,8 +144,9 @@ pub fn Lobby.come_back(edit self, edit tx: Tx, name: Str, given: Str) -> Session
   }
 
   session = @open_session(name)
+  was_away = @players.at(name).status is :away(_, _)
+  @uncount_absence(name)
   edit player = @players.at_to_edit(name)
-  was_away = player.status is :away(_, _)
   player = Player {
     ..player,
     session: session.number,
@@ -149,8 +154,6 @@ pub fn Lobby.come_back(edit self, edit tx: Tx, name: Str, given: Str) -> Session
     outbox: Outbox {},
     returns,
   }
-
-  if was_away { @away_count -= 1 }
 
   // This also wakes the old connection, which finds that it has been replaced.
   @tell(edit tx, name, "Welcome back, {name}.")
@@ -192,11 +195,11 @@ pub fn Lobby.hang_up(edit self, edit tx: Tx, session: Session, source: Source) {
   claim if not (old self).is_current(session) { identical(self, old self) }
   claim every other: Text { other == session.name or keeps_place(old self, self, other) }
 
-  // Wherever a player is when they're cut off, their name and key stay theirs.
+  // Wherever a player is when they're cut off, their name and key stay theirs, if there's a place.
   claim if old @players.get(session.name) is some(was)
       and was.session == session.number
       and was.status is :connected
-      and old @away_count < 10_000 {
+      and (old self).can_keep(source) {
     @players.get(session.name) is some(now)
       and now.status is :away(_, _)
       and (now.id, now.key) == (was.id, was.key)
@@ -208,20 +211,31 @@ pub fn Lobby.hang_up(edit self, edit tx: Tx, session: Session, source: Source) {
       and was.status is :connected
       and was.room is some(number)
       and old @rooms.at(number).is_playing()
-      and old @away_count < 10_000 {
+      and (old self).can_keep(source) {
     identical(@rooms, old @rooms) and @players.get(session.name)?.room == number
   }
 
   if not @is_current(session) { return }
-  if @players.at(session.name).status is :connected and @away_count < max_away {
+  if @players.at(session.name).status is :connected and @can_keep(source) {
     @go_away(edit tx, session.name, source)
   } else {
     @depart(edit tx, session.name)
   }
 }
 
+// Whether there's a place for one more player who drops from this source.
+fn Lobby.can_keep(self, source: Source) -> Bool {
+  claim result
+    == (@away_count < 10_000
+      or (@away_count < 12_000 and (@away_by_source.get(source) else 0) < 10))
+
+  from_there = @away_by_source.get(source) else 0
+  @away_count < max_away_unshared or (from_there < away_share and @away_count < max_away)
+}
+
 fn Lobby.go_away(edit self, edit tx: Tx, name: Str, source: Source) {
   @away_count += 1
+  @away_by_source.get_or_insert(source, 0) += 1
   edit player = @players.at_to_edit(name)
   player.status = :away(Clock.monotonic(), source)
   player.outbox = Outbox {}
@@ -246,8 +260,16 @@ fn Lobby.put_out(edit self, edit tx: Tx, name: Str, number: Size) {
 
 fn Lobby.depart(edit self, edit tx: Tx, name: Str) {
   if @players.at(name).room is some(number) { @leave_room(edit tx, name, number) }
-  if @players.at(name).status is :away(_, _) { @away_count -= 1 }
+  @uncount_absence(name)
   @players.remove(name)
+}
+
+// If this player is away, gives up their place in the counts.
+fn Lobby.uncount_absence(edit self, name: Str) {
+  :away(_, source) = @players.at(name).status else return
+  @away_count -= 1
+  @away_by_source.at_to_edit(source) -= 1
+  if @away_by_source.at(source) == 0 { @away_by_source.remove(source) }
 }
 
 pub fn Lobby.obey(edit self, edit tx: Tx, session: Session, order: Command) fails Rejected {

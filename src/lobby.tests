@@ -446,9 +446,12 @@ test "a start with nobody else present is a game against the computer" {
   expect opening.contains("robo-1") and not opening.contains("robo-2")
 }
 
-test "with 10,000 players away, a drop is a departure, until one of them comes back or leaves" {
+test "with no place left, a drop is a departure, until someone who's away comes back or leaves" {
   var state = lobby_in_play(4), tx = Tx.for_test()
-  state.away_count = 9_999
+
+  // The others dropped from these players' address, or else from elsewhere.
+  state.away_count = each(9_999, 11_999)
+  if state.away_count == 9_999 { state.away_by_source.put(0, 9_999) }
   for name in ["p1", "p2"] { state.cut_off(name) }
   expect state.drain("p0").text.starts_with(
     "p1 is cut off. The seat is kept for 5 minutes.\np2 has left.\nrobo-for-p2 takes over"
@@ -524,8 +527,9 @@ test "whatever other addresses do, a drop is kept exactly when the limits leave 
       if state.players.has(name) { away.push((name, source)) }
     }
 
-    // Nobody was put out to make room.
+    // Nobody was put out to make room, and no address is remembered for longer than it's needed.
     expect away.all(it => state.is_away(it.0))
+    expect state.away_by_source.size() == Set.of(away.map(it => it.1)).size
   }
 }
 
