@@ -1,11 +1,5 @@
 # Notes
 
-## Open questions
-1. Should `tell` reach a player in a private room from outside it? It was asked to work wherever
-   each player is, but rule 11 says that a stranger can't send such a room's members a line. The
-   rule is kept, so only someone in that room can, and anyone else gets `Nobody by that name is
-   connected.` A member can still send a message out, but the answer can't come back in.
-
 ## Rules that must always hold
 1. A loop stays exactly when a chain of holding pairs joins it to the hoop. Two loops hold when
    their linking number isn't zero.

@@ -49,9 +49,13 @@ any room or none, during a game or not, and doesn't touch the game or the turn c
 is a private room, whose members hear only from each other. They can send a message out, but anyone
 outside who tries to reach them is told `Nobody by that name is connected.`
 
-A message is up to 200 printable ASCII characters. A player hears at most ten a minute, from all
-senders together, and none while they're far behind with their reading. Messages aren't kept, so you
-can't send one to a player who's away, and none is repeated when they come back.
+A message is up to 200 printable ASCII characters. A long one arrives as lines of at most 80, which
+each begin with the sender's name. A narrower terminal still wraps them, so a row there could pass
+for someone else's.
+
+A player hears at most ten messages a minute, from all senders together, and none while they're far
+behind with their reading. Messages aren't kept, so you can't send one to a player who's away, and
+none is repeated when they come back.
 
 ## If you're cut off
 When you arrive, and above your first board of each game, you're shown a key of ten letters and
@@ -59,14 +63,25 @@ digits. Keep it to yourself, since whoever has it can take your place.
 
     If you're cut off, connect again and give this as your name: ann 4k09xq2mzb
 
-If your connection ends during a game, your name and your seat are kept for 5 minutes. Connect
-again, give your name and key on one line, and you're shown the moves so far and your board. If the
-game has ended meanwhile, you're shown its ending. The key also works when the server hasn't noticed
-the drop, in a game or not, and it closes your old connection. You can come back ten times a minute.
+If your connection ends for any reason but `quit`, you're away, and your name and key are kept for 5
+minutes. Meanwhile nobody can have that name without the key, not even you. Connect again, and give
+both on one line. The key also works when the server hasn't noticed the drop, and it closes your old
+connection. You can come back ten times a minute, but not while the server is full.
 
-The turn clock doesn't wait for you, and a turn that runs out is played at random. After the 5
-minutes, or when the others start a new game, you leave the room and your key stops working. `quit`
-gives up your seat at once, and so does a drop when 10,000 players are already away.
+During a game your seat is kept too, and you come back to the moves so far and your board. The turn
+clock doesn't wait for you, and a turn that runs out is played at random. If the game has ended
+meanwhile, you're shown its ending.
+
+If you drop outside a game, or a new game starts while you're away, you're put out of the room. You
+then come back in no room, and need the code to enter a private one. If you had a seat at the end of
+its last game, you're shown that ending each time you come back, until you enter a room.
+
+After the 5 minutes, or at once if you `quit`, you leave any room and your name is free. Anyone can
+take a free name, so make sure that it's still your friend's before you send a code to it.
+
+Once 10,000 players are away, you're kept only if fewer than ten of them dropped from your address,
+and only up to 12,000 in all. Otherwise a drop is the same as `quit`. Players who share an address,
+or an IPv6 /48 network, share its ten.
 
 Games are kept in memory only, so a restart loses them and every key. There are no passwords and no
 encryption, so whoever can read a player's connection can read their key, their messages and a
@@ -137,24 +152,28 @@ server never panics.
 - Coming back under a name takes that player's own key, and a try that's refused changes nothing. A
   name alone is refused while anyone has it. A key is drawn from the system's random source, out of
   at least 2^51.
-- While you're connected, you keep your name and key whoever else arrives, comes back, drops or
-  types a command. That the clocks don't take them, and that other players can't get you
-  disconnected, are only tested.
+- Whether you're connected or away, you keep your name and key whoever else arrives, comes back,
+  drops or types a command, and none of that changes how long you've been away. That other players
+  can't get you disconnected, or use up your ten returns, is only tested.
+- The clock that frees names takes yours only once you've been marked as away for five minutes. That
+  the mark has the time of your latest drop, and that the turn clock frees no name, are only tested.
 - Once a player has come back, no command on an older connection changes anything, and nor does its
   closing.
-- If the server notices during a game that a player is cut off, and it counts fewer than 10,000 as
-  away, they keep their name, key and room. Keeping that count is only tested.
-- Neither that drop nor any return changes a room, so seats, loops and turn clocks stay as they
-  were.
+- A player who's cut off, in a game or not, keeps their name and key if the server counts fewer than
+  10,000 as away, or fewer than 12,000 with under ten from that address. Telling addresses apart and
+  keeping those counts are only tested.
+- If the server notices that drop during a game, they stay in their room. Neither such a drop nor
+  any return changes a room, so seats, loops and turn clocks stay as they were.
 - That a key is told only to its owner is partly proved: the line that shows it is made in one
   place, and goes to just one player. That it's that player's own key, and that nothing else gives a
   key out, are only tested.
 
-**Messages** (src/lobby.stet)
+**Messages** (src/lobby.stet, src/message.stet)
 
 These assume that the sender's name is at most 16 letters or digits. Checking that is only tested.
-- A message that's accepted is queued for the player who was named, under its sender's name, as one
-  line of printable ASCII. Nothing is queued for any third player, and a refusal changes nothing.
+- A message that's accepted is queued whole for the player who was named, in lines of at most 80
+  printable ASCII characters that each begin with its sender's name. Just where it's cut is only
+  tested. Nothing is queued for any third player, and a refusal changes nothing.
 - A message never leaves its player with 17 KB or more in their queue, and it takes 64 KB to
   disconnect them. A player who reads nothing for a minute while output waits is still disconnected.
 - A message changes no room, so games and turn clocks stay as they were. One to a member of a
@@ -165,10 +184,12 @@ These assume that the sender's name is at most 16 letters or digits. Checking th
   hears ten a minute, even if they come back, and that none is repeated. test/run.stet has a hundred
   players flood one on the built server.
 - That the right key lets a player back in, at most ten times a minute, and what they and the others
-  are then told. That an away player leaves after five minutes or at the next start, and no sooner,
-  and that their overdue turns are played at random. That dropping and coming back can't get another
-  player disconnected. slow/away.stet fills the built server with 10,000 away players, and brings
-  them back.
+  are then told, including the ending that follows a player out of a room. When an away player is
+  put out of their room, that their name is freed after five minutes, and that their overdue turns
+  are played at random. That dropping and coming back can't get another player disconnected.
+- That a stranger at one address can't use up the places for away players, and that a drop past the
+  limits frees the name. slow/away.stet fills the built server with 10,000 away players from one
+  address, and brings them back.
 - That the right code lets a friend in. That someone without it can't send a private room's members
   a line by a command other than `tell`, isn't told the code unless a player sends it, doesn't see
   the room in `list`, and has a `join` answered as if it didn't exist.

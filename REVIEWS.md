@@ -1,4 +1,6 @@
 # Reviews
+The owner has decided every case that the first two reviews raised. Cases 1, 4 and 5 of the first,
+and 1 and 3 of the second, have been fixed. The rest work as the owner wants.
 
 ## 2027-01-09, at 35fcd3e
 No bug was found.
