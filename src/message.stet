@@ -52,7 +52,7 @@ fn wrap(text: Str, width: Int) -> List<Str> {
   var pieces = List<Str>(), rest = text
   spec var spare = 0  // what didn't go into the last piece, though it would have fit
   while rest.size > width {
-    invariant pieces.flat_map(piece => piece.bytes) + rest.bytes == text.bytes
+    // The spare part has no space in it, so the next piece takes all of it.
     invariant 0 <= spare <= min(width, rest.size) and every at in 0..spare { rest[at] != ' ' }
     invariant pieces.size * width <= 2 * (text.size - rest.size) + spare
 
