@@ -1444,3 +1444,101 @@ test "with 10,000 away from one address, a player at another is still kept" with
     expect sign_in("earliest", "p0 {keys[0]}") == "Welcome back, p0.\n"
   })
 }
+
+// Ann and bob play a whole game in open room 1. Returns ann, and the ending that both have heard.
+fn finish_open_game() -> (Seated, Text) {
+  (first, second) = start_pair_with_keys(is_private: false)
+  reach_last_move(first.name, second.name)
+  ending = make_last_move(first.name)
+  expect receive(second.name).ends_with(ending)
+  (if first.name == "ann" { first } else { second }, ending)
+}
+
+test "an ending is gone for good once its player has entered another room" with scenarios {
+  with_server(() => {
+    (ann, ending) = finish_open_game()
+    close("ann")
+    expect ann.come_back("new") == "Welcome back, ann.\n{ending}"
+    expect send("new", "new\nleave\n").ends_with("You've left room 2.\n")
+    expect ann.come_back("other") == "Welcome back, ann.\n"
+  })
+}
+
+test "a player who types leave takes no ending along, but finds it again in that room"
+    with scenarios {
+  with_server(() => {
+    (ann, ending) = finish_open_game()
+    expect send("ann", "leave\n") == "You've left room 1.\n"
+    close("ann")
+    expect ann.come_back("new") == "Welcome back, ann.\n"
+    expect send("new", "join 1\n") == "You're in room 1: bob, ann.\n"
+    close("new")
+    expect ann.come_back("other") == "Welcome back, ann.\n{ending}"
+  })
+}
+
+test "neither a key nor an ending passes to the name's next owner" with scenarios {
+  with_server(() => {
+    (ann, ending) = finish_open_game()
+    close("ann")
+    expect ann.come_back("new") == "Welcome back, ann.\n{ending}"
+    expect send("new", "quit\n") == "Goodbye.\n"
+
+    next_owner = Seated { name: "ann", key: arrive_for_key("ann") }
+    close("ann")
+    expect ann.come_back("old-key") == misfit
+    expect next_owner.come_back("new-key") == "Welcome back, ann.\n"
+  })
+}
+
+test "a private room closes when its only member is cut off outside a game" with scenarios {
+  with_server(() => {
+    ann = Seated { name: "ann", key: arrive_for_key("ann") }
+    code = open_private("ann", 1)
+    close("ann")
+    expect ann.come_back("new") == "Welcome back, ann.\n"
+    expect send("new", "join 1 {code}\n") == "There's no room 1.\n"
+    expect send("new", "new\n") == "You're in room 2. Friends can type: join 2\n"
+  })
+}
+
+test "a player who left a game before being cut off has no seat to come back to" with scenarios {
+  with_server(() => {
+    (first, second) = start_pair_with_keys(is_private: false)
+    expect take_turns(first.name).ends_with("It's {second.name}'s turn.\n")
+    expect send(second.name, "leave\n").ends_with("You've left room 1.\n")
+    expect receive(first.name).starts_with("{second.name} has left.\n")
+
+    close(second.name)
+    expect second.come_back("new") == "Welcome back, {second.name}.\n"
+    expect receive(first.name) == ""
+    expect send("new", "join 1\n") == "That room is in the middle of a game.\n"
+  })
+}
+
+test "lines that follow quit in the same write don't run" with scenarios {
+  with_server(() => {
+    for name in ["ann", "bob"] { arrive(name) }
+    reply = write_bytes("ann", "quit\ntell bob hi\nnew\n", 1s)
+    expect reply.bytes() == "Goodbye.\n" and reply.is_closed()
+    expect receive("bob") == ""
+    expect send("bob", "new\n") == "You're in room 1. Friends can type: join 1\n"
+  })
+}
+
+test "a look, a move or a mistyped start is refused outside a room, and opens none" with scenarios {
+  with_server(() => {
+    arrive("ann")
+    for line in ["look", "over 1 A", "1 A"] {
+      expect send("ann", "{line}\n") == "You aren't in a room.\n"
+    }
+
+    for line in ["start 1", "start x"] {
+      expect send("ann", "{line}\n") == "Write it like this: start 2, start 3 or start 4\n"
+    }
+
+    expect send("ann", "start 2 3\n") == "That isn't a command. Type help for the list.\n"
+    expect send("ann", "new\n") == "You're in room 1. Friends can type: join 1\n"
+    expect send("ann", "1 A\n") == "No game has started. Type start to begin one.\n"
+  })
+}
