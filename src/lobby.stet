@@ -107,9 +107,9 @@ pub fn Lobby.arrive(edit self, edit tx: Tx, name: Str) -> Session fails Rejected
 
   session = @open_session(name)
   @players.put(name, Player { id: session.number, key: PlayerKey(), session: session.number })
-  @tell(edit tx, name, "Hello, {name}.")
-  @tell_key(edit tx, name)
-  @tell(edit tx, name, command.help_text)
+  @queue(edit tx, name, "Hello, {name}.")
+  @queue_key(edit tx, name)
+  @queue(edit tx, name, command.help_text)
   session
 }
 
@@ -156,15 +156,15 @@ pub fn Lobby.come_back(edit self, edit tx: Tx, name: Str, given: Str) -> Session
   }
 
   // This also wakes the old connection, which finds that it has been replaced.
-  @tell(edit tx, name, "Welcome back, {name}.")
+  @queue(edit tx, name, "Welcome back, {name}.")
   if @players.at(name).room is some(number) {
-    @tell_room(edit tx, name, number)
+    @queue(edit tx, name, @whereabouts(number))
     var notices = List<Notice>()
     @rooms.at(number).catch_up(edit notices, @member(name))
     if was_away { @rooms.at(number).announce(edit notices, name, "is back.") }
     @deliver(edit tx, notices)
   } else if @players.at(name).kept_ending is some(ending) {
-    @tell(edit tx, name, ending)
+    @queue(edit tx, name, ending)
   }
 
   session
@@ -181,17 +181,21 @@ fn Lobby.is_current(self, session: Session) -> Bool {
     and player.status is not :away(_, _)
 }
 
-fn Lobby.tell_key(edit self, edit tx: Tx, name: Str) {
+fn Lobby.queue_key(edit self, edit tx: Tx, name: Str) {
   // A key goes into no outbox but its owner's.
   claim every other: Text {
     other == name or identical(@players.get(other), old @players.get(other))
   }
 
-  @tell(edit tx, name, @players.at(name).key.reminder(name))
+  @queue(edit tx, name, @players.at(name).key.reminder(name))
 }
 
-// Called when a connection ends, for whatever reason.
-pub fn Lobby.hang_up(edit self, edit tx: Tx, session: Session, source: Source) {
+// Called when a connection ends, for whatever reason. What its player keeps is all decided here:
+//
+//   They quit, or there's no place to keep them   nothing
+//   They're cut off outside a game                their name and key, and any ending
+//   They're cut off during a game                 their name and key, their room and their seat
+pub fn Lobby.end_session(edit self, edit tx: Tx, session: Session, source: Source) {
   claim if not (old self).is_current(session) { identical(self, old self) }
   claim every other: Text { other == session.name or keeps_place(old self, self, other) }
 
@@ -216,10 +220,17 @@ pub fn Lobby.hang_up(edit self, edit tx: Tx, session: Session, source: Source) {
   }
 
   if not @is_current(session) { return }
-  if @players.at(session.name).status is :connected and @can_keep(source) {
-    @go_away(edit tx, session.name, source)
+  name = session.name
+  if @players.at(name).status is :quitting or not @can_keep(source) {
+    return @leave_and_free_name(edit tx, name)
+  }
+
+  @keep_name(name, source)
+  number = @players.at(name).room else return
+  if @rooms.at(number).is_playing() {
+    @keep_seat(edit tx, name, number)
   } else {
-    @depart(edit tx, session.name)
+    @leave_room_with_ending(edit tx, name, number)
   }
 }
 
@@ -233,17 +244,18 @@ fn Lobby.can_keep(self, source: Source) -> Bool {
   @away_count < max_away_unshared or (from_there < away_share and @away_count < max_away)
 }
 
-fn Lobby.go_away(edit self, edit tx: Tx, name: Str, source: Source) {
+// Marks a player as away, which starts their five minutes.
+fn Lobby.keep_name(edit self, name: Str, source: Source) {
   @away_count += 1
   @away_by_source.get_or_insert(source, 0) += 1
   edit player = @players.at_to_edit(name)
   player.status = :away(Clock.monotonic(), source)
   player.outbox = Outbox {}
-  number = player.room else return
-  if not @rooms.at(number).is_playing() { return @put_out(edit tx, name, number) }
+}
 
-  // The room isn't changed at all, so its game and its turn clock go on as if the player were
-  // there.
+// The room is told, but isn't changed at all, so its game and its turn clock go on as if the player
+// were there.
+fn Lobby.keep_seat(edit self, edit tx: Tx, name: Str, number: Size) {
   var notices = List<Notice>()
   @rooms.at(number)
     .announce(edit notices, name, "is cut off. The seat is kept for {away_minutes} minutes.")
@@ -252,13 +264,13 @@ fn Lobby.go_away(edit self, edit tx: Tx, name: Str, source: Source) {
 
 // Takes an away player out of their room between games. The room may close or play again before
 // they're back, so they take its ending with them.
-fn Lobby.put_out(edit self, edit tx: Tx, name: Str, number: Size) {
+fn Lobby.leave_room_with_ending(edit self, edit tx: Tx, name: Str, number: Size) {
   ending: Text? = @rooms.at(number).ending_for(@member(name))
   @players.at_to_edit(name).kept_ending = ending
   @leave_room(edit tx, name, number)
 }
 
-fn Lobby.depart(edit self, edit tx: Tx, name: Str) {
+fn Lobby.leave_and_free_name(edit self, edit tx: Tx, name: Str) {
   if @players.at(name).room is some(number) { @leave_room(edit tx, name, number) }
   @uncount_absence(name)
   @players.remove(name)
@@ -301,17 +313,17 @@ fn Lobby.run(edit self, edit tx: Tx, name: Str, order: Command) fails Rejected {
   }
 
   match order {
-    :help => @tell(edit tx, name, command.help_text)
-    :rules => @tell(edit tx, name, command.rules_text)
-    :list => @tell(edit tx, name, @room_list())
+    :help => @queue(edit tx, name, command.help_text)
+    :rules => @queue(edit tx, name, command.rules_text)
+    :list => @queue(edit tx, name, @room_list())
     :new => {
       number = @open_room(edit tx, name, none)
-      @tell(edit tx, name, "You're in room {number}. Friends can type: join {number}")
+      @queue(edit tx, name, "You're in room {number}. Friends can type: join {number}")
     }
     :new_private => {
       code = room.fresh_code()
       number = @open_room(edit tx, name, code)
-      @tell(
+      @queue(
         edit tx,
         name,
         "You're in private room {number}. Friends can type: join {number} {code}",
@@ -319,12 +331,12 @@ fn Lobby.run(edit self, edit tx: Tx, name: Str, order: Command) fails Rejected {
     }
     :join(number, code) => {
       @enter_room(edit tx, name, number, code)
-      @tell_room(edit tx, name, number)
+      @queue(edit tx, name, @whereabouts(number))
     }
     :leave => {
       number = @room_of(name)
       @leave_room(edit tx, name, number)
-      @tell(edit tx, name, "You've left room {number}.")
+      @queue(edit tx, name, "You've left room {number}.")
     }
     :start(birds) => {
       if @players.at(name).room is none { _ = @open_room(edit tx, name, none) }
@@ -341,7 +353,7 @@ fn Lobby.run(edit self, edit tx: Tx, name: Str, order: Command) fails Rejected {
     }
     :tell(to, message) => @send_message(edit tx, name, to, message)
     :quit => {
-      @tell(edit tx, name, "Goodbye.")
+      @queue(edit tx, name, "Goodbye.")
       edit player = @players.at_to_edit(name)
       player.outbox.is_last = true
       player.status = :quitting
@@ -393,8 +405,8 @@ fn Lobby.send_message(edit self, edit tx: Tx, name: Str, to: Str, message: Messa
   }
 
   @players.at_to_edit(to).messages_heard = heard
-  @tell(edit tx, to, as_heard(name, message))
-  @tell(edit tx, name, "You told {to}.")
+  @queue(edit tx, to, as_heard(name, message))
+  @queue(edit tx, name, "You told {to}.")
 }
 
 // From outside a private room, its members can't be told from players who are away.
@@ -411,8 +423,9 @@ fn Lobby.room_of(self, name: Str) -> Size fails Rejected {
   @players.at(name).room else fail Rejected { message: "You aren't in a room." }
 }
 
-fn Lobby.tell_room(edit self, edit tx: Tx, name: Str, number: Size) {
-  @tell(edit tx, name, "You're in room {number}: {@rooms.at(number).names().join(", ")}.")
+// What a member is told on entering this room, or on coming back to it.
+fn Lobby.whereabouts(self, number: Size) -> Text {
+  "You're in room {number}: {@rooms.at(number).names().join(", ")}."
 }
 
 fn Lobby.room_list(self) -> Text {
@@ -452,6 +465,7 @@ fn Lobby.enter_room(edit self, edit tx: Tx, name: Str, number: Size, code: Text?
   player.kept_ending = none
 }
 
+// The player gives up their place in the room and any seat in its game, but not their name.
 fn Lobby.leave_room(edit self, edit tx: Tx, name: Str, number: Size) {
   @players.at_to_edit(name).room = none
   @change_room(edit tx, number, (place, notices) => place.leave(edit notices, name))
@@ -480,7 +494,7 @@ fn Lobby.start_game(edit self, edit tx: Tx, number: Size, birds: BirdCount?) fai
     for name in @rooms.at(number).names() {
       invariant disturbs_only_room(old self, self, number)
 
-      if @players.at(name).status is :away(_, _) { @put_out(edit tx, name, number) }
+      if @players.at(name).status is :away(_, _) { @leave_room_with_ending(edit tx, name, number) }
     }
   }
 
@@ -488,7 +502,7 @@ fn Lobby.start_game(edit self, edit tx: Tx, number: Size, birds: BirdCount?) fai
   for name in @rooms.at(number).names() {
     invariant disturbs_only_room(old self, self, number)
 
-    @tell_key(edit tx, name)
+    @queue_key(edit tx, name)
     @change_room(edit tx, number, (place, notices) => place.look(edit notices, name))
   }
 }
@@ -523,7 +537,10 @@ fn watch_absences() {
     )
     for name in gone {
       tasks.isolated(() => {
-        shared_state.change(Shared, (state, tx) => state.give_up_on(edit tx, name, now))
+        shared_state.change(
+          Shared,
+          (state, tx) => state.free_name_if_gone_too_long(edit tx, name, now),
+        )
       }) catch why {
         Log.line("couldn't free the name {name}: {why}")
       }
@@ -532,7 +549,7 @@ fn watch_absences() {
 }
 
 // The player may have come back, or left, since their time was found to be up.
-fn Lobby.give_up_on(edit self, edit tx: Tx, name: Str, now: MonotonicTime) {
+fn Lobby.free_name_if_gone_too_long(edit self, edit tx: Tx, name: Str, now: MonotonicTime) {
   // The clock takes nobody's name or key until they've been away for five minutes.
   claim every other: Text {
     keeps_place(old self, self, other)
@@ -543,7 +560,7 @@ fn Lobby.give_up_on(edit self, edit tx: Tx, name: Str, now: MonotonicTime) {
 
   // Otherwise the computer could be handed an overdue turn along with the seat.
   if @players.at(name).room is some(number) { @finish_overdue_turn(edit tx, number, now) }
-  @depart(edit tx, name)
+  @leave_and_free_name(edit tx, name)
 }
 
 // The player may have moved, or the room closed, since the turn was found to be overdue.
@@ -576,11 +593,11 @@ fn Lobby.deliver(edit self, edit tx: Tx, notices: [Notice]) {
   claim every name: Text { @players.get(name)?.room == old @players.get(name)?.room }
   claim every name: Text { keeps_place(old self, self, name) }
 
-  for notice in notices { @tell(edit tx, notice.to, notice.text) }
+  for notice in notices { @queue(edit tx, notice.to, notice.text) }
 }
 
 // Queues one or more lines for a player. It never waits, so a slow reader delays nobody else.
-fn Lobby.tell(edit self, edit tx: Tx, name: Str, lines: Str) {
+fn Lobby.queue(edit self, edit tx: Tx, name: Str, lines: Str) {
   edit player = @players.at_to_edit(name)
   if player.status is :away(_, _) or player.outbox.is_last { return }
   edit outbox = player.outbox
@@ -590,7 +607,7 @@ fn Lobby.tell(edit self, edit tx: Tx, name: Str, lines: Str) {
 }
 
 pub fn Lobby.reply(edit self, edit tx: Tx, session: Session, lines: Str) {
-  if @is_current(session) { @tell(edit tx, session.name, lines) }
+  if @is_current(session) { @queue(edit tx, session.name, lines) }
 }
 
 pub fn Lobby.has_output(self, session: Session) -> Bool {

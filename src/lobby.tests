@@ -50,7 +50,7 @@ test "a private room isn't listed, or counted among the older rooms" {
 test "an outbox that isn't read stops growing, and ends its connection" {
   var state = Lobby {}, tx = Tx.for_test()
   _ = state.arrive(edit tx, "ann")
-  for _ in 0..100 { state.tell(edit tx, "ann", "x".repeat(1000)) }
+  for _ in 0..100 { state.queue(edit tx, "ann", "x".repeat(1000)) }
   outbox = state.drain("ann")
   expect outbox.is_last and outbox.text.ends_with("x\nYou fell too far behind. Goodbye.\n")
   expect 63 << 10 < outbox.text.size <= 64 << 10
@@ -80,7 +80,7 @@ fn Lobby.act(edit self, name: Str, action: Action) {
       }
     }
     :reconnect => {
-      @depart(edit tx, name)
+      @leave_and_free_name(edit tx, name)
       _ = @arrive(edit tx, name)
     }
   }
@@ -109,7 +109,7 @@ test "whatever players do, each is in just the room that lists them" (steps: Lis
     expect not state.rooms.any((_, found) => not (1 <= found.names().size <= 4))
   }
 
-  for who in Who.all { state.depart(edit tx, who.name) }
+  for who in Who.all { state.leave_and_free_name(edit tx, who.name) }
   expect state.rooms.is_empty() and state.players.is_empty()
 }
 
@@ -318,7 +318,7 @@ test "a replaced connection can't act, be answered or hang up, even for the name
   replaced = state.session_of("p0")
   _ = state.come_back(edit tx, "p0", state.key_of("p0"))
   if each(false, true) {
-    state.depart(edit tx, "p0")
+    state.leave_and_free_name(edit tx, "p0")
     _ = state.arrive(edit tx, "p0")
   }
 
@@ -328,7 +328,7 @@ test "a replaced connection can't act, be answered or hang up, even for the name
   expect state.has_output(replaced)
   expect state.take_outbox(replaced)
     == Outbox { text: "You've connected from somewhere else. Goodbye.\n", is_last: true }
-  state.hang_up(edit tx, replaced, 0)
+  state.end_session(edit tx, replaced, 0)
   for name in ["p0", "p1"] {
     expect state.players.at(name).is_same_as(was.players.at(name))
   }
@@ -350,7 +350,7 @@ test "a key that's wrong in any one place doesn't fit, nor the right one after q
 test "a player whose old connection fell too far behind starts afresh on the new one" {
   var state = Lobby {}, tx = Tx.for_test()
   _ = state.arrive(edit tx, "ann")
-  for _ in 0..100 { state.tell(edit tx, "ann", "x".repeat(1000)) }
+  for _ in 0..100 { state.queue(edit tx, "ann", "x".repeat(1000)) }
   session = state.come_back(edit tx, "ann", state.key_of("ann"))
   expect state.take_outbox(session) == Outbox { text: "Welcome back, ann.\n" }
 }
@@ -414,7 +414,7 @@ test "between games, the last ending is repeated just to those who had a seat wh
 
 fn Lobby.cut_off(edit self, name: Str, source: Source = 0) {
   var tx = Tx.for_test()
-  @hang_up(edit tx, @session_of(name), source)
+  @end_session(edit tx, @session_of(name), source)
 }
 
 test "a start during a game doesn't put out an away player, even one who has the last move" {
@@ -431,9 +431,9 @@ test "a player who's away when the game ends is kept until five minutes after th
   var state = lobby_in_play(2), tx = Tx.for_test()
   state.cut_off("p1")
   _ = state.stall_to_the_end("p0")
-  state.give_up_on(edit tx, "p1", Clock.monotonic() + 299s)
+  state.free_name_if_gone_too_long(edit tx, "p1", Clock.monotonic() + 299s)
   expect state.type_line("p0", "list") == "Room 1: p0, p1\n"
-  state.give_up_on(edit tx, "p1", Clock.monotonic() + 300s)
+  state.free_name_if_gone_too_long(edit tx, "p1", Clock.monotonic() + 300s)
   expect state.drain("p0").text == "p1 has left.\n" and not state.players.has("p1")
 }
 
@@ -461,7 +461,7 @@ test "with no place left, a drop is a departure, until someone who's away comes 
   if each(true, false) {
     _ = state.bring_back("p1")
   } else {
-    state.give_up_on(edit tx, "p1", Clock.monotonic() + 5m)
+    state.free_name_if_gone_too_long(edit tx, "p1", Clock.monotonic() + 5m)
   }
 
   state.cut_off("p3")
@@ -516,7 +516,7 @@ test "whatever other addresses do, a drop is kept exactly when the limits leave 
       }
       :returns(at) if at < away.size => _ = state.bring_back(away.remove(at).0)
       :expires(at) if at < away.size =>
-        state.give_up_on(edit tx, away.remove(at).0, Clock.monotonic() + 5m)
+        state.free_name_if_gone_too_long(edit tx, away.remove(at).0, Clock.monotonic() + 5m)
       else => {}
     }
 
@@ -575,7 +575,7 @@ fn Lobby.undergo(edit self, name: Str, mishap: Mishap) {
 
       expect is_back == (owner.name == name and may_return)
     }
-    :time_up => @give_up_on(edit tx, name, Clock.monotonic() + 5m)
+    :time_up => @free_name_if_gone_too_long(edit tx, name, Clock.monotonic() + 5m)
     :finish_game => {
       for _ in 0..21 { @act(name, :stall) }
     }
@@ -690,7 +690,7 @@ test "a turn that's overdue when its player is given up on isn't left to the com
   (absent, other) = if is_p0_to_move { ("p0", "p1") } else { ("p1", "p0") }
   state.cut_off(absent)
   _ = state.drain(other)
-  state.give_up_on(edit tx, absent, Clock.monotonic() + 5m)
+  state.free_name_if_gone_too_long(edit tx, absent, Clock.monotonic() + 5m)
   heard = state.drain(other).text
   expect heard.starts_with("{absent} is out of time") and heard.count(" puts ") == 1
   expect heard.ends_with("{absent} has left.\nrobo-for-{absent} takes over the seat.\n")
@@ -701,7 +701,7 @@ test "a player who has been told goodbye gets no messages" {
   if each(true, false) {
     _ = state.type_line("p1", "quit")
   } else {
-    for _ in 0..100 { state.tell(edit tx, "p1", "x".repeat(1000)) }
+    for _ in 0..100 { state.queue(edit tx, "p1", "x".repeat(1000)) }
   }
 
   expect state.answer("p0", "tell p1 hi") == "Nobody by that name is connected.\n"
@@ -753,7 +753,7 @@ test "a message is heard exactly when its player has heard under ten in the last
 // p1 reads so slowly that their connection is still sending what it took before.
 test "however long a flood of messages lasts, it can't make a player fall too far behind" {
   var state = lobby_of(2), tx = Tx.for_test()
-  state.tell(edit tx, "p1", "x".repeat(each(0, (64 << 10) - 100)))
+  state.queue(edit tx, "p1", "x".repeat(each(0, (64 << 10) - 100)))
   line = "tell p1 {"x".repeat(200)}"
   for _ in 0..60 {
     for _ in 0..10 { state.try_line("p0", line) }
@@ -771,7 +771,7 @@ test "however long a flood of messages lasts, it can't make a player fall too fa
 
 test "a message is refused only once its player is over 16 KB behind" {
   var state = lobby_of(2), tx = Tx.for_test()
-  state.tell(edit tx, "p1", "x".repeat((16 << 10) - "\n".size))
+  state.queue(edit tx, "p1", "x".repeat((16 << 10) - "\n".size))
   expect state.answer("p0", "tell p1 hi") == "You told p1.\n"
   expect state.answer("p0", "tell p1 hi").starts_with("p1 has had too many messages.")
 }

@@ -18,7 +18,7 @@ import ./talk
 claim never uses Game.view except [Round.show_board, Round.computer_move]
 
 // A key is put into words only to be told to its owner.
-claim never uses PlayerKey.reminder except [Lobby.tell_key]
+claim never uses PlayerKey.reminder except [Lobby.queue_key]
 
 data Options is cli.Cli {
   listen: net.Address,  // where players connect

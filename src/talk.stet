@@ -23,10 +23,10 @@ pub const options: listener.Options = listener.Options {
 }
 
 // However the connection ends, even in a panic, this is dropped, and the lobby is told.
-unique type Presence { session: Session, source: Source } cleanup hang_up(session, source)
+unique type Presence { session: Session, source: Source } cleanup end_session(session, source)
 
-fn hang_up(session: Session, source: Source) {
-  shared_state.change(Shared, (state, tx) => state.hang_up(edit tx, session, source))
+fn end_session(session: Session, source: Source) {
+  shared_state.change(Shared, (state, tx) => state.end_session(edit tx, session, source))
 }
 
 pub fn handle_connection(edit connection: listener.Connection) {
