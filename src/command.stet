@@ -1,5 +1,5 @@
 // What a player can type.
-import ./lobby { away_minutes }
+import ./away { away_minutes }
 import ./picture
 import ./round { turn_minutes }
 import ./scatter { BirdCount }

@@ -3,6 +3,7 @@
 import rate_limit
 import shared_state { SharedState, Table, Tx, Visitor }
 import tasks
+import ./away { AwayCounts, Source, away_minutes }
 import ./command { Command, Message, Rejected }
 import ./key { PlayerKey }
 import ./message { as_heard, is_printable }
@@ -13,10 +14,6 @@ import ./scatter { BirdCount }
 const max_outbox_size = 64 << 10  // A player who falls further behind than this is disconnected.
 const max_backlog_for_message = 16 << 10  // The rest of an outbox is kept for the game.
 const max_rooms_listed = 20
-const max_away = 12_000
-const max_away_unshared = 10_000  // The places past these are shared out by source.
-const away_share = 10
-pub const away_minutes = 5
 const return_limit = rate_limit.WindowLimit { n: 10, per: 1m }
 const message_limit = rate_limit.WindowLimit { n: 10, per: 1m }
 pub const output_added = tasks.Notify.new()
@@ -27,9 +24,6 @@ pub data Outbox { text: Text = "", is_last: Bool = false }
 // A connection's right to act for a player, which lasts until they come back on another. No two
 // sessions have the same number, so an old one can't act for the name's next owner either.
 pub type Session { pub readonly name: Text, number: Size }
-
-// Stands for the IPv4 address, or the IPv6 network, that a connection came from.
-pub type Source = u64
 
 // A player who's away has no connection. One who has quit stays only to be told goodbye.
 type Status = connected | away(since: MonotonicTime, source: Source) | quitting
@@ -52,15 +46,14 @@ fn Player.is_gone_too_long(self, now: MonotonicTime) -> Bool {
 
 pub shared port Shared = SharedState<Lobby>
 
-// A room is removed with its last member, so `max_away` and the listener's limit on connections
-// bound the tables.
+// A room is removed with its last member, so the limits on away players and on connections bound
+// the tables.
 pub type Lobby {
   players: Table<Text, Player> = Table(),
   rooms: Table<Size, Room> = Table(),
   rooms_opened: Size = 0,
   sessions_opened: Size = 0,
-  away_count: Size = 0,
-  away_by_source: Table<Source, Size> = Table(),  // A count that falls to 0 is removed.
+  away: AwayCounts = AwayCounts(),
 }
   // A new room never takes the place of another.
   claim every number: Size {
@@ -85,7 +78,7 @@ spec fn keeps_place(was: Lobby, now: Lobby, name: Text) -> Bool {
 fn Lobby.visit_tables(edit self, edit visitor: Visitor) {
   @players.visit(edit visitor)
   @rooms.visit(edit visitor)
-  @away_by_source.visit(edit visitor)
+  @away.visit_tables(edit visitor)
 }
 
 pub fn new() -> SharedState<Lobby> { shared_state.new(Lobby {}, Lobby.visit_tables) }
@@ -145,7 +138,7 @@ pub fn Lobby.come_back(edit self, edit tx: Tx, name: Str, given: Str) -> Session
 
   session = @open_session(name)
   was_away = @players.at(name).status is :away(_, _)
-  @uncount_absence(name)
+  if @players.at(name).status is :away(_, source) { @away.remove(source) }
   edit player = @players.at_to_edit(name)
   player = Player {
     ..player,
@@ -203,7 +196,7 @@ pub fn Lobby.end_session(edit self, edit tx: Tx, session: Session, source: Sourc
   claim if old @players.get(session.name) is some(was)
       and was.session == session.number
       and was.status is :connected
-      and (old self).can_keep(source) {
+      and old @away.can_keep(source) {
     @players.get(session.name) is some(now)
       and now.status is :away(_, _)
       and (now.id, now.key) == (was.id, was.key)
@@ -215,13 +208,13 @@ pub fn Lobby.end_session(edit self, edit tx: Tx, session: Session, source: Sourc
       and was.status is :connected
       and was.room is some(number)
       and old @rooms.at(number).is_playing()
-      and (old self).can_keep(source) {
+      and old @away.can_keep(source) {
     identical(@rooms, old @rooms) and @players.get(session.name)?.room == number
   }
 
   if not @is_current(session) { return }
   name = session.name
-  if @players.at(name).status is :quitting or not @can_keep(source) {
+  if @players.at(name).status is :quitting or not @away.can_keep(source) {
     return @leave_and_free_name(edit tx, name)
   }
 
@@ -234,20 +227,9 @@ pub fn Lobby.end_session(edit self, edit tx: Tx, session: Session, source: Sourc
   }
 }
 
-// Whether there's a place for one more player who drops from this source.
-fn Lobby.can_keep(self, source: Source) -> Bool {
-  claim result
-    == (@away_count < 10_000
-      or (@away_count < 12_000 and (@away_by_source.get(source) else 0) < 10))
-
-  from_there = @away_by_source.get(source) else 0
-  @away_count < max_away_unshared or (from_there < away_share and @away_count < max_away)
-}
-
 // Marks a player as away, which starts their five minutes.
 fn Lobby.keep_name(edit self, name: Str, source: Source) {
-  @away_count += 1
-  @away_by_source.get_or_insert(source, 0) += 1
+  @away.add(source)
   edit player = @players.at_to_edit(name)
   player.status = :away(Clock.monotonic(), source)
   player.outbox = Outbox {}
@@ -272,16 +254,8 @@ fn Lobby.leave_room_with_ending(edit self, edit tx: Tx, name: Str, number: Size)
 
 fn Lobby.leave_and_free_name(edit self, edit tx: Tx, name: Str) {
   if @players.at(name).room is some(number) { @leave_room(edit tx, name, number) }
-  @uncount_absence(name)
+  if @players.at(name).status is :away(_, source) { @away.remove(source) }
   @players.remove(name)
-}
-
-// If this player is away, gives up their place in the counts.
-fn Lobby.uncount_absence(edit self, name: Str) {
-  :away(_, source) = @players.at(name).status else return
-  @away_count -= 1
-  @away_by_source.at_to_edit(source) -= 1
-  if @away_by_source.at(source) == 0 { @away_by_source.remove(source) }
 }
 
 pub fn Lobby.obey(edit self, edit tx: Tx, session: Session, order: Command) fails Rejected {

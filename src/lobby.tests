@@ -1,3 +1,5 @@
+import ./away { crowd_of }
+
 fn Lobby.session_of(self, name: Str) -> Session {
   Session { name, number: @players.at(name).session }
 }
@@ -450,8 +452,7 @@ test "with no place left, a drop is a departure, until someone who's away comes 
   var state = lobby_in_play(4), tx = Tx.for_test()
 
   // The others dropped from these players' address, or else from elsewhere.
-  state.away_count = each(9_999, 11_999)
-  if state.away_count == 9_999 { state.away_by_source.put(0, 9_999) }
+  state.away = each(crowd_of(9_999, source: 0), crowd_of(11_999))
   for name in ["p1", "p2"] { state.cut_off(name) }
   expect state.drain("p0").text.starts_with(
     "p1 is cut off. The seat is kept for 5 minutes.\np2 has left.\nrobo-for-p2 takes over"
@@ -500,7 +501,7 @@ test "whatever other addresses do, a drop is kept exactly when the limits leave 
   steps: List<Crowding>,
 ) {
   others = if is_nearly_full { 11_975 } else { 9_985 }
-  var state = Lobby { away_count: others }, tx = Tx.for_test(), away = List<(Text, Source)>()
+  var state = Lobby { away: crowd_of(others) }, tx = Tx.for_test(), away = List<(Text, Source)>()
   for number, step in steps {
     var dropping = List<(Text, Source)>()
     match step {
@@ -529,7 +530,7 @@ test "whatever other addresses do, a drop is kept exactly when the limits leave 
 
     // Nobody was put out to make room, and no address is remembered for longer than it's needed.
     expect away.all(it => state.is_away(it.0))
-    expect state.away_by_source.size() == Set.of(away.map(it => it.1)).size
+    expect state.away.by_source.size() == Set.of(away.map(it => it.1)).size
   }
 }
 
@@ -619,7 +620,7 @@ test "whoever drops or comes back, rooms and counts stay right, and keys stay se
   for (who, mishap) in steps {
     was = copy state
     state.undergo(who.name, mishap)
-    expect state.away_count == state.players.count((_, it) => it.status is :away(_, _))
+    expect state.away.total == state.players.count((_, it) => it.status is :away(_, _))
     for other in Who.all {
       (name, player) = (other.name, state.players.at(other.name))
       listing = state.rooms.keys_where((_, found) => found.names().has(name))

@@ -4,8 +4,9 @@ import net
 import shared_state
 import tasks
 import server/listener
+import ./away { Source }
 import ./command { Rejected }
-import ./lobby { Session, Shared, Source }
+import ./lobby { Session, Shared }
 import ./room
 
 const max_line_size = 256
