@@ -44,6 +44,16 @@ fn Player.is_gone_too_long(self, now: MonotonicTime) -> Bool {
   @status is :away(since, _) and now - since >= 1m * away_minutes
 }
 
+// Returns the window with one more action counted, or none if it's full. It counts in a copy, since
+// `try_take` edits a window even when it refuses, and a refused return or message is claimed to
+// change nothing at all.
+fn with_one_more(
+  take window: rate_limit.Window,
+  limit: rate_limit.WindowLimit,
+) -> rate_limit.Window? {
+  if window.try_take(limit, Clock.monotonic()) is :wait(_) { none } else { window }
+}
+
 pub shared port Shared = SharedState<Lobby>
 
 // A room is removed with its last member, so the limits on away players and on connections bound
@@ -125,42 +135,49 @@ pub fn Lobby.come_back(edit self, edit tx: Tx, name: Str, given: Str) -> Session
     result.name == name and result.number > old @sessions_opened and @is_current(result)
   }
 
-  if not (@players.get(name) is some(found)
-      and found.key.fits(given)
-      and found.status != :quitting) {
+  if not @accepts_key(name, given) {
     fail Rejected { message: "That key doesn't fit. Try again, or give just a name." }
   }
 
-  var returns = copy @players.at(name).returns
-  if returns.try_take(return_limit, Clock.monotonic()) is :wait(_) {
-    fail Rejected { message: "You've come back too often. Try again in a minute." }
-  }
+  returns = with_one_more(@players.at(name).returns, return_limit)
+    else fail Rejected { message: "You've come back too often. Try again in a minute." }
+  @players.at_to_edit(name).returns = returns
 
-  session = @open_session(name)
   was_away = @players.at(name).status is :away(_, _)
-  if @players.at(name).status is :away(_, source) { @away.remove(source) }
-  edit player = @players.at_to_edit(name)
-  player = Player {
-    ..player,
-    session: session.number,
-    status: :connected,
-    outbox: Outbox {},
-    returns,
-  }
+  session = @replace_session(name)
 
   // This also wakes the old connection, which finds that it has been replaced.
   @queue(edit tx, name, "Welcome back, {name}.")
+  @queue_recap(edit tx, name)
+  if was_away { @announce(edit tx, name, "is back.") }
+  session
+}
+
+fn Lobby.accepts_key(self, name: Str, given: Str) -> Bool {
+  @players.get(name) is some(player) and player.key.fits(given) and player.status != :quitting
+}
+
+// The player is connected again, with nothing left over from their old connection.
+fn Lobby.replace_session(edit self, name: Str) -> Session {
+  if @players.at(name).status is :away(_, source) { @away.remove(source) }
+  session = @open_session(name)
+  edit player = @players.at_to_edit(name)
+  player.session = session.number
+  player.status = :connected
+  player.outbox = Outbox {}
+  session
+}
+
+// Shows a player who has come back where things stand.
+fn Lobby.queue_recap(edit self, edit tx: Tx, name: Str) {
   if @players.at(name).room is some(number) {
     @queue(edit tx, name, @whereabouts(number))
     var notices = List<Notice>()
     @rooms.at(number).catch_up(edit notices, @member(name))
-    if was_away { @rooms.at(number).announce(edit notices, name, "is back.") }
     @deliver(edit tx, notices)
   } else if @players.at(name).kept_ending is some(ending) {
     @queue(edit tx, name, ending)
   }
-
-  session
 }
 
 fn Lobby.open_session(edit self, name: Str) -> Session {
@@ -221,7 +238,7 @@ pub fn Lobby.end_session(edit self, edit tx: Tx, session: Session, source: Sourc
   @keep_name(name, source)
   number = @players.at(name).room else return
   if @rooms.at(number).is_playing() {
-    @keep_seat(edit tx, name, number)
+    @keep_seat(edit tx, name)
   } else {
     @leave_room_with_ending(edit tx, name, number)
   }
@@ -237,11 +254,8 @@ fn Lobby.keep_name(edit self, name: Str, source: Source) {
 
 // The room is told, but isn't changed at all, so its game and its turn clock go on as if the player
 // were there.
-fn Lobby.keep_seat(edit self, edit tx: Tx, name: Str, number: Size) {
-  var notices = List<Notice>()
-  @rooms.at(number)
-    .announce(edit notices, name, "is cut off. The seat is kept for {away_minutes} minutes.")
-  @deliver(edit tx, notices)
+fn Lobby.keep_seat(edit self, edit tx: Tx, name: Str) {
+  @announce(edit tx, name, "is cut off. The seat is kept for {away_minutes} minutes.")
 }
 
 // Takes an away player out of their room between games. The room may close or play again before
@@ -372,15 +386,16 @@ fn Lobby.send_message(edit self, edit tx: Tx, name: Str, to: Str, message: Messa
     fail Rejected { message: "Nobody by that name is connected." }
   }
 
-  var heard = copy @players.at(to).messages_heard
-  if @players.at(to).outbox.text.size > max_backlog_for_message
-      or heard.try_take(message_limit, Clock.monotonic()) is :wait(_) {
-    fail Rejected { message: "{to} has had too many messages. Try again in a minute." }
-  }
-
+  if @players.at(to).outbox.text.size > max_backlog_for_message { fail too_many_messages(to) }
+  heard =
+    with_one_more(@players.at(to).messages_heard, message_limit) else fail too_many_messages(to)
   @players.at_to_edit(to).messages_heard = heard
   @queue(edit tx, to, as_heard(name, message))
   @queue(edit tx, name, "You told {to}.")
+}
+
+fn too_many_messages(to: Str) -> Rejected {
+  Rejected { message: "{to} has had too many messages. Try again in a minute." }
 }
 
 // From outside a private room, its members can't be told from players who are away.
@@ -560,6 +575,14 @@ fn Lobby.change_room<E>(
 
   var notices = List<Notice>()
   change(edit @rooms.at_to_edit(number), edit notices)
+  @deliver(edit tx, notices)
+}
+
+// Tells the others in this player's room, if there is one, what has become of the player.
+fn Lobby.announce(edit self, edit tx: Tx, name: Str, news: Str) {
+  number = @players.at(name).room else return
+  var notices = List<Notice>()
+  @rooms.at(number).announce(edit notices, name, news)
   @deliver(edit tx, notices)
 }
 
