@@ -5,9 +5,35 @@ import sim
 import tasks
 import server/listener
 import server/scenarios { checkpoint, close, send_sigterm, wait, write_bytes, write_bytes_until }
+import ./transcript { moves_in, order_of_turns, suggested_move }
 
-fn with_server(scenario: fn()) {
-  scenarios.run(main, settings: ["--listen", "127.0.0.1:8090"], scenario)
+// What the server says.
+
+const name_prompt = "Over, Under, Hold\nWhat's your name, weaverbird?\n"
+const bad_name = "A name is 1 to 16 letters or digits. What's yours?\n"
+const taken = "That name is taken. What's another?\n"
+const misfit = "That key doesn't fit. Try again, or give just a name.\n"
+const too_often = "You've come back too often. Try again in a minute.\n"
+const replaced = "You've connected from somewhere else. Goodbye.\n"
+const silent_too_long = "You've been silent for too long. Goodbye.\n"
+const not_plain = "A message is up to 200 plain characters.\n"
+const nobody = "Nobody by that name is connected.\n"
+const too_many = "bob has had too many messages. Try again in a minute.\n"
+
+fn reminder(name: Str, key: Str) -> Text {
+  "If you're cut off, connect again and give this as your name: {name} {key}\n"
+}
+
+fn seat_kept(name: Str) -> Text { "{name} is cut off. The seat is kept for 5 minutes.\n" }
+
+fn out_of_time(name: Str) -> Text {
+  "{name} is out of time, so the rest of the turn is played at random.\n"
+}
+
+// The server, its connections and its clock.
+
+fn with_server(host: Str = "127.0.0.1", scenario: fn()) {
+  scenarios.run(main, settings: ["--listen", "{host}:8090"], scenario)
 }
 
 // Sends text on the named connection, which stays open, and returns what arrives within a second.
@@ -17,9 +43,12 @@ fn send(connection: Str, text: Str) -> Text {
 
 fn receive(connection: Str) -> Text { send(connection, "") }
 
-fn reminder(name: Str, key: Str) -> Text {
-  "If you're cut off, connect again and give this as your name: {name} {key}\n"
+// Waits until this long after `start`.
+fn wait_until(start: scenarios.Checkpoint, time: Duration) {
+  wait(time - 1ms * (checkpoint().at - start.at))
 }
+
+// Signing in.
 
 // Opens a connection, and gives the same name to it and to its player. Returns the player's key.
 fn arrive_for_key(name: Str) -> Text {
@@ -31,15 +60,117 @@ fn arrive_for_key(name: Str) -> Text {
 
 fn arrive(name: Str) { _ = arrive_for_key(name) }
 
+// Opens a connection, and returns the answer to this line at the name prompt.
+fn sign_in(connection: Str, line: Str) -> Text {
+  expect receive(connection) == name_prompt
+  send(connection, "{line}\n")
+}
+
+data Player { name: Text, key: Text }
+
+fn new_player(name: Str) -> Player { Player { name, key: arrive_for_key(name) } }
+
+fn Player.come_back(self, connection: Str) -> Text { sign_in(connection, "{@name} {@key}") }
+
+// How a return begins for either of the players from `start_pair`.
+fn Player.welcome(self) -> Text { "Welcome back, {@name}.\nYou're in room 1: ann, bob.\n" }
+
+// Filling a room.
+
+// Opens a private room, which has to get this number, and returns its code.
+fn open_private(name: Str, number: Int) -> Text {
+  reply = send(name, "new private\n")
+  code = reply.trim_end().last_bytes(10)
+  expect reply == "You're in private room {number}. Friends can type: join {number} {code}\n"
+  code
+}
+
+type Access = open | private
+
+// These players arrive. The first opens room 1, and the rest join it.
+fn gather(names: [Text], access: Access) -> List<Player> {
+  players = names.map(name => new_player(name))
+  var invitation = "join 1"
+  match access {
+    :open => expect send(names[0], "new\n") == "You're in room 1. Friends can type: join 1\n"
+    :private => invitation += " {open_private(names[0], 1)}"
+  }
+
+  for i in 1..names.size {
+    expect send(names[i], "{invitation}\n") == "You're in room 1: {names[..i + 1].join(", ")}.\n"
+  }
+
+  players
+}
+
+// Starts a game between ann and bob in room 1. The order of turns is random, so they're returned in
+// that order, and a test calls them by it.
+fn start_pair(access: Access) -> (Player, Player) {
+  [ann, bob] = gather(["ann", "bob"], access) else panic("not two players")
+  opening = send("ann", "start\n")
+  expect opening.contains("A turn may take 3 minutes.")
+  expect receive("bob").contains("Your secret loops are")
+  if order_of_turns(opening)[0] == "ann" { (ann, bob) } else { (bob, ann) }
+}
+
+// Starts a game among ann, bob and cy in open room 1, and returns their names in the order of
+// turns. Only ann has read its opening.
+fn start_trio() -> (Text, Text, Text) {
+  _ = gather(["ann", "bob", "cy"], :open)
+  [first, second, third] = order_of_turns(send("ann", "start\n")) else panic("not three birds")
+  (first, second, third)
+}
+
+// Playing. Each move is the one that the prompt suggests.
+
+fn move_once(connection: Str) -> Text {
+  send(connection, suggested_move(send(connection, "look\n")) else panic("not their turn"))
+}
+
+// Looks, and moves for as long as it's this player's turn. Returns the reply to each line.
+fn replies_while_moving(connection: Str) -> List<Text> {
+  var replies: List<Text> = [send(connection, "look\n")]
+  while suggested_move(replies[replies.size - 1]) is some(move) {
+    replies.push(send(connection, move))
+  }
+
+  replies
+}
+
+// The same, but returns only the last reply.
+fn take_turns(connection: Str) -> Text {
+  replies_while_moving(connection).last() else panic("no reply")
+}
+
+// Goes round these players this many times, and each of them moves if it's their turn.
+fn go_round(names: [Text], times: Int) {
+  for _ in 0..times {
+    for name in names { _ = take_turns(name) }
+  }
+}
+
+// Plays a game of two up to its last move, which is the first player's.
+fn reach_last_move(first: Str, second: Str) {
+  go_round([first, second], 6)
+  _ = receive(first)
+}
+
+// Returns the ending.
+fn make_last_move(connection: Str) -> Text {
+  ending = move_once(connection).cut('\n').1 else panic("no ending")
+  expect ending.starts_with("\nEvery crossing is decided.") and ending.contains(" owned ")
+  ending
+}
+
 test "a name is asked for until it's plain and free" with scenarios {
   with_server(() => {
     arrive("ann")
-    expect receive("b") == "Over, Under, Hold\nWhat's your name, weaverbird?\n"
+    expect receive("b") == name_prompt
     for bad in ["", "two words", "robo-1", "\u{1b}[2J", "é", "a".repeat(17)] {
-      expect send("b", "{bad}\n") == "A name is 1 to 16 letters or digits. What's yours?\n"
+      expect send("b", "{bad}\n") == bad_name
     }
 
-    expect send("b", "ANN\n") == "That name is taken. What's another?\n"
+    expect send("b", "ANN\n") == taken
     expect send("b", " Bob \r\n").starts_with("Hello, bob.")
     arrive("a".repeat(16))
   })
@@ -61,7 +192,7 @@ test "of the players who ask for one name at once, one gets it" with scenarios {
   with_server(() => {
     replies = simulate(only: [], () => tasks.map_index(3, i => send("client-{i}", "ann\n")))
     expect replies.count(reply => reply.contains("Hello, ann.")) == 1
-    expect replies.count(reply => reply.contains("That name is taken.")) == 2
+    expect replies.count(reply => reply.contains(taken)) == 2
   })
 }
 
@@ -71,7 +202,7 @@ test "a player may be silent for half an hour" with scenarios {
     wait(29m)
     expect receive("ann") == ""
     wait(1m)
-    expect receive("ann") == "You've been silent for too long. Goodbye.\n"
+    expect receive("ann") == silent_too_long
   })
 }
 
@@ -81,7 +212,7 @@ test "a connection that gives no name ends after a minute" with scenarios {
     wait(55s)
     expect receive("shy") == ""
     wait(5s)
-    expect receive("shy") == "You've been silent for too long. Goodbye.\n"
+    expect receive("shy") == silent_too_long
   })
 }
 
@@ -156,27 +287,6 @@ test "of five players who join at once, three get the free seats" with scenarios
   })
 }
 
-// Puts ann and bob in a room and starts their game. Returns their names in the order of turns.
-fn start_pair() -> (Text, Text) {
-  for name in ["ann", "bob"] { arrive(name) }
-  _ = send("ann", "new\n")
-  _ = send("bob", "join 1\n")
-  opening = send("ann", "start\n")
-  expect opening.contains("A turn may take 3 minutes.")
-  expect receive("bob").contains("Your secret loops are")
-  if opening.contains("Order of turns: ann, bob.") { ("ann", "bob") } else { ("bob", "ann") }
-}
-
-// Makes the move that the prompt suggests for as long as it's this player's turn.
-fn take_turns(name: Str) -> Text {
-  var heard = send(name, "look\n")
-  while heard.lines().last()?.cut_text("For example: ").1 is some(example) {
-    heard = send(name, "{example}\n")
-  }
-
-  heard
-}
-
 test "a lone player plays the computer to the end, and can play again" with scenarios {
   with_server(() => {
     arrive("ann")
@@ -189,15 +299,15 @@ test "a lone player plays the computer to the end, and can play again" with scen
 
 test "two players take turns, and hear the same ending" with scenarios {
   with_server(() => {
-    (first, second) = start_pair()
+    (first, second) = start_pair(:open)
     for _ in 0..6 {
-      expect take_turns(first).ends_with("It's {second}'s turn.\n")
-      expect take_turns(second).ends_with("It's {first}'s turn.\n")
+      expect take_turns(first.name).ends_with("It's {second.name}'s turn.\n")
+      expect take_turns(second.name).ends_with("It's {first.name}'s turn.\n")
     }
 
-    _ = receive(first)
-    ending = take_turns(first)
-    expect ending.contains("The wind shakes the nest") and receive(second) == ending
+    _ = receive(first.name)
+    ending = take_turns(first.name)
+    expect ending.contains("The wind shakes the nest") and receive(second.name) == ending
   })
 }
 
@@ -205,10 +315,9 @@ test "two players take turns, and hear the same ending" with scenarios {
 test "through looks, stalls and a departure, a player is shown only their own loops"
     with scenarios {
   with_server(() => {
-    names = ["ann", "bob", "cy"]
-    for name in names { arrive(name) }
-    var heard = List.filled_by(3, i => send(names[i], if i == 0 { "new\n" } else { "join 1\n" }))
-    heard[0] += send("ann", "start 4\n")
+    names: List<Text> = ["ann", "bob", "cy"]
+    _ = gather(names, :open)
+    var heard: List<Text> = [send("ann", "start 4\n"), "", ""]
     for turn in 0..5 {
       for i, name in names { heard[i] += send(name, "look\n") }
       wait(3m)
@@ -233,7 +342,7 @@ test "through looks, stalls and a departure, a player is shown only their own lo
 
 test "a game that has started can't be joined or started again" with scenarios {
   with_server(() => {
-    _ = start_pair()
+    _ = start_pair(:open)
     arrive("cy")
     expect send("cy", "join 1\n") == "That room is in the middle of a game.\n"
     expect send("bob", "start\n") == "The game has already started.\n"
@@ -242,29 +351,27 @@ test "a game that has started can't be joined or started again" with scenarios {
 
 test "when two players claim one crossing at once, it's decided once" with scenarios {
   with_server(() => {
-    (first, second) = start_pair()
-    names = [first, second]
+    (first, second) = start_pair(:open)
+    names = [first.name, second.name]
     lines = ["over 1 O\n", "under 1 O\n"]
     replies = simulate(only: [], () => tasks.map_index(2, i => send(names[i], lines[i])))
     for i, reply in replies {
       heard = reply + receive(names[i])
-      expect heard.count(" puts ") == 1 and heard.contains("{first} puts O over A at 1.")
+      expect heard.count(" puts ") == 1 and heard.contains("{first.name} puts O over A at 1.")
     }
   })
 }
 
-fn cut_off(name: Str) -> Text { "{name} is cut off. The seat is kept for 5 minutes.\n" }
-
 test "the computer takes over from a player who quits, or is cut off for five minutes"
     with scenarios {
   with_server(() => {
-    (first, second) = start_pair()
-    (leaver, stayer) = each((first, second), (second, first))
+    (first, second) = start_pair(:open)
+    (leaver, stayer) = each((first.name, second.name), (second.name, first.name))
     if each(true, false) {
       close(leaver)
-      expect receive(stayer) == cut_off(leaver)
+      expect receive(stayer) == seat_kept(leaver)
       wait(298s)
-      expect receive(stayer).starts_with("{first} is out of time")
+      expect receive(stayer).starts_with(out_of_time(first.name))
       wait(3s)
     } else {
       _ = send(leaver, "quit\n")
@@ -281,40 +388,33 @@ test "the computer takes over from a player who quits, or is cut off for five mi
 
 test "a turn lasts three minutes, whatever its player types meanwhile" with scenarios {
   with_server(() => {
-    (first, second) = start_pair()
-    _ = send(first, "1 O\n")
+    (first, second) = start_pair(:open)
+    _ = send(first.name, "1 O\n")
     wait(2m)
-    _ = send(second, "2 O\n1 O\nlook\n")
+    _ = send(second.name, "2 O\n1 O\nlook\n")
     wait(55s)
-    expect not receive(first).contains("out of time")
+    expect not receive(first.name).contains("out of time")
 
     wait(5s)
-    heard = receive(first)
-    news = "{second} is out of time, so the rest of the turn is played at random.\n{second} puts "
+    heard = receive(first.name)
+    news = "{out_of_time(second.name)}{second.name} puts "
     expect heard.starts_with(news)
-    expect heard.count("{second} puts") == 1 and heard.contains("Your turn, with 2 crossings")
+    expect heard.count("{second.name} puts") == 1 and heard.contains("Your turn, with 2 crossings")
 
-    told = receive(second)
+    told = receive(second.name)
     expect told.starts_with(news) and told.count(" puts ") == 1
-    expect told.ends_with("It's {first}'s turn.\n")
+    expect told.ends_with("It's {first.name}'s turn.\n")
 
     // The slow player still has the seat.
-    _ = take_turns(first)
-    expect send(second, "look\n").contains("Your turn")
-    expect take_turns(second).starts_with("{second} puts ")
+    _ = take_turns(first.name)
+    expect send(second.name, "look\n").contains("Your turn")
+    expect take_turns(second.name).starts_with("{second.name} puts ")
   })
 }
 
 test "another player's lines, or leaving, don't give the slow player more time" with scenarios {
   with_server(() => {
-    names = ["ann", "bob", "cy"]
-    for i, name in names {
-      arrive(name)
-      _ = send(name, if i == 0 { "new\n" } else { "join 1\n" })
-    }
-
-    order = send("ann", "start\n").cut_text("Order of turns: ").1?.cut('.').0 else panic("no order")
-    [first, second, third] = order.split_text(", ").list() else panic("not three birds")
+    (first, second, third) = start_trio()
     wait(2m)
     _ = send(second, "1 O\nlook\nstart\n")
     if each(true, false) { close(third) } else { _ = send(third, "quit\n") }
@@ -322,44 +422,40 @@ test "another player's lines, or leaving, don't give the slow player more time" 
     expect not receive(second).contains("out of time")
 
     wait(6s)
-    expect receive(second).starts_with("{first} is out of time")
+    expect receive(second).starts_with(out_of_time(first))
   })
 }
 
 test "when a move, a departure and the clock coincide, each crossing is decided once"
     with scenarios {
   with_server(() => {
-    (first, second) = start_pair()
+    (first, second) = start_pair(:open)
     wait(179s)
-    names = [first, second]
+    names = [first.name, second.name]
     lines = ["1 O\n", "leave\n"]
     replies = simulate(only: [], () => tasks.map_index(2, i => {
       _ = tasks.sleep(250ms * Sim.below(8))
       send(names[i], lines[i])
     }))
 
-    var heard = replies[0] + send(first, "look\n")
-    while heard.lines().last()?.cut_text("For example: ").1 is some(example) {
-      heard = heard + send(first, "{example}\n")
-    }
-
+    heard = replies[0] + replies_while_moving(first.name).join("")
     for number in 1..=24 { expect heard.count(" at {number}. ") == 1 }
-    expect heard.count("{first} puts ") == 12 and heard.count("The wind shakes the nest") == 1
+    expect heard.count("{first.name} puts ") == 12 and heard.count("The wind shakes the nest") == 1
   })
 }
 
 test "a player who stops reading can't keep the other from finishing" with scenarios {
   with_server(() => {
-    (first, second) = start_pair()
-    _ = write_bytes(second, "look\n".repeat(200), 0s)
-    expect take_turns(first).ends_with("It's {second}'s turn.\n")
+    (first, second) = start_pair(:open)
+    _ = write_bytes(second.name, "look\n".repeat(200), 0s)
+    expect take_turns(first.name).ends_with("It's {second.name}'s turn.\n")
 
     // The listener gives up on a write after a minute.
     wait(61s)
-    expect receive(first) == cut_off(second)
+    expect receive(first.name) == seat_kept(second.name)
     wait(5m)
-    expect receive(first).contains("\n{second} has left.\n")
-    expect take_turns(first).contains("The wind shakes the nest")
+    expect receive(first.name).contains("\n{second.name} has left.\n")
+    expect take_turns(first.name).contains("The wind shakes the nest")
   })
 }
 
@@ -437,7 +533,7 @@ test "half an hour after the last news, a silent player is disconnected" with sc
     _ = send("bob", "\n")
     expect receive("ann") == ""
     wait(1m)
-    expect receive("ann") == "You've been silent for too long. Goodbye.\n"
+    expect receive("ann") == silent_too_long
     expect receive("bob") == "ann has left.\n"
   })
 }
@@ -474,11 +570,11 @@ test "a room lets players in 30 times a minute, and a refusal doesn't prolong th
 
 test "a player hears that it's their turn while an overlong line is unfinished" with scenarios {
   with_server(() => {
-    (first, second) = start_pair()
-    _ = send(second, "x".repeat(300))
-    _ = take_turns(first)
-    expect receive(second).contains("Your turn")
-    expect send(second, "\n") == "That line is too long.\n"
+    (first, second) = start_pair(:open)
+    _ = send(second.name, "x".repeat(300))
+    _ = take_turns(first.name)
+    expect receive(second.name).contains("Your turn")
+    expect send(second.name, "\n") == "That line is too long.\n"
   })
 }
 
@@ -522,14 +618,6 @@ test "a shutdown says goodbye to a player who's partway through a line" with sce
     expect checkpoint().at - since.at < 4000
     expect receive("ann") == "The server is shutting down. Goodbye.\n"
   })
-}
-
-// Opens a private room, which has to get this number, and returns its code.
-fn open_private(name: Str, number: Int) -> Text {
-  reply = send(name, "new private\n")
-  code = reply.trim_end().last_bytes(10)
-  expect reply == "You're in private room {number}. Friends can type: join {number} {code}\n"
-  code
 }
 
 test "a stranger can't keep a friend out of a private room" with scenarios {
@@ -583,10 +671,7 @@ test "a code lasts through a game and its host's leaving, until the room closes"
     expect send("cy", "join 1 {code}\n") == "That room is in the middle of a game.\n"
     expect send("eve", "join 1\n") == "There's no room 1.\n"
 
-    for _ in 0..7 {
-      for name in ["ann", "bob"] { _ = take_turns(name) }
-    }
-
+    go_round(["ann", "bob"], 7)
     expect send("ann", "look\nleave\n").ends_with("begin one.\nYou've left room 1.\n")
     expect send("eve", "list\n") == "No room has a free seat. Type new to open one.\n"
     expect send("cy", "join 1 {code}\n") == "You're in room 1: bob, cy.\n"
@@ -643,15 +728,13 @@ test "whoever takes a departed member's name is a stranger to the private room" 
 test "a player alone is told their key, on arriving and before the first board of each game"
     with scenarios {
   with_server(() => {
-    names = ["ann", "bob"]
-    keys = names.map(name => arrive_for_key(name))
+    names: List<Text> = ["ann", "bob"]
+    keys = gather(names, :open).map(player => player.key)
     expect keys[0] != keys[1]
     for key in keys {
       expect key.size == 10 and key.bytes.all(it => it is 'a'..='z' | '0'..='9')
     }
 
-    _ = send("ann", "new\n")
-    _ = send("bob", "join 1\n")
     for _ in 0..2 {
       for i, opening in [send("ann", "start 3\n"), receive("bob")] {
         board = opening.cut_text(reminder(names[i], keys[i])).1 else panic("no reminder")
@@ -659,9 +742,7 @@ test "a player alone is told their key, on arriving and before the first board o
         expect opening.count("Your secret loops") == 1 and not opening.contains(keys[1 - i])
       }
 
-      for _ in 0..7 {
-        for name in names { _ = take_turns(name) }
-      }
+      go_round(names, 7)
     }
   })
 }
@@ -675,38 +756,10 @@ test "whoever takes a freed name gets another key" with scenarios {
   })
 }
 
-const misfit = "That key doesn't fit. Try again, or give just a name.\n"
-const taken = "That name is taken. What's another?\n"
-const too_often = "You've come back too often. Try again in a minute.\n"
-const replaced = "You've connected from somewhere else. Goodbye.\n"
-
-// Opens a connection, and returns the answer to this line at the name prompt.
-fn sign_in(connection: Str, line: Str) -> Text {
-  expect receive(connection) == "Over, Under, Hold\nWhat's your name, weaverbird?\n"
-  send(connection, "{line}\n")
-}
-
-// The order of turns is random, so a test names its players by that order.
-data Seated { name: Text, key: Text }
-
-fn start_pair_with_keys(is_private: Bool = true) -> (Seated, Seated) {
-  [ann, bob] = ["ann", "bob"].map(name => Seated { name, key: arrive_for_key(name) })
-    else panic("not two players")
-  invitation = send("ann", if is_private { "new private\n" } else { "new\n" })
-  _ = send("bob", invitation.cut_text("Friends can type: ").1 else panic("no invitation"))
-  opening = send("ann", "start\n")
-  _ = receive("bob")
-  if opening.contains("Order of turns: ann, bob.") { (ann, bob) } else { (bob, ann) }
-}
-
-fn Seated.come_back(self, connection: Str) -> Text { sign_in(connection, "{@name} {@key}") }
-
-fn Seated.welcome(self) -> Text { "Welcome back, {@name}.\nYou're in room 1: ann, bob.\n" }
-
 test "a key works while the old connection is open, which is then closed and ignored"
     with scenarios {
   with_server(() => {
-    (first, second) = start_pair_with_keys()
+    (first, second) = start_pair(:private)
     board = send(first.name, "look\n")
     expect first.come_back("new") == first.welcome() + board
 
@@ -725,7 +778,7 @@ test "a key works while the old connection is open, which is then closed and ign
 test "lines that a stalled connection had already sent don't run once it's replaced"
     with scenarios {
   with_server(() => {
-    (first, second) = start_pair_with_keys()
+    (first, second) = start_pair(:private)
     _ = write_bytes(first.name, "look\n".repeat(200) + "1 O\nfly\nquit\n", 0s)
     wait(5s)
     expect first.come_back("new").starts_with(first.welcome())
@@ -737,7 +790,7 @@ test "lines that a stalled connection had already sent don't run once it's repla
 
 test "of the connections that give one key at once, just one is left with the seat" with scenarios {
   with_server(() => {
-    (first, second) = start_pair_with_keys()
+    (first, second) = start_pair(:private)
     line = "{first.name} {first.key}\n"
     heard = simulate(only: [], () => tasks.map_index(3, i => {
       write_bytes_until("new-{i}", line, 5s, reply => reply.is_closed()).bytes().utf8_lossy()
@@ -763,7 +816,7 @@ test "only a valid name and then ten letters or digits is a try at a key" with s
       "robo-1 {key}",
       "{"z".repeat(17)} {key}",
     ] {
-      expect send("b", "{bad}\n") == "A name is 1 to 16 letters or digits. What's yours?\n"
+      expect send("b", "{bad}\n") == bad_name
     }
 
     expect receive("ann") == ""
@@ -810,20 +863,10 @@ test "coming back isn't one of a room's 30 joins, and works when they're used up
   })
 }
 
-// Makes the move that the prompt suggests.
-fn move_once(connection: Str) -> Text {
-  example = send(connection, "look\n").cut_text("For example: ").1 else panic("not their turn")
-  send(connection, example)
-}
-
-fn moves_in(heard: Str) -> Text {
-  heard.lines().filter(line => line.contains(" puts ")).map(line => "{line}\n").join("")
-}
-
 test "a player who's cut off keeps their name, and comes back to the same seat and loops"
     with scenarios {
   with_server(() => {
-    (first, second) = start_pair_with_keys()
+    (first, second) = start_pair(:private)
     var heard = ""
     for mover in [first, second, second, first] {
       reply = move_once(mover.name)
@@ -834,9 +877,9 @@ test "a player who's cut off keeps their name, and comes back to the same seat a
     board = send(first.name, "look\n")
     expect board.contains("\nYour turn, with 1 crossing to decide.") and heard.count(" puts ") == 4
     close(first.name)
-    expect receive(second.name) == cut_off(first.name)
+    expect receive(second.name) == seat_kept(first.name)
 
-    expect sign_in("new", first.name) == "That name is taken. What's another?\n"
+    expect sign_in("new", first.name) == taken
     expect send("new", "{first.name} {first.key}\n".upper_ascii())
       == first.welcome() + moves_in(heard) + board
     expect receive(second.name) == "{first.name} is back.\n"
@@ -846,14 +889,14 @@ test "a player who's cut off keeps their name, and comes back to the same seat a
 
 test "wrong keys change nothing, tell nobody and don't lock the player out" with scenarios {
   with_server(() => {
-    (first, second) = start_pair_with_keys()
+    (first, second) = start_pair(:private)
     close(first.name)
-    expect receive(second.name) == cut_off(first.name)
+    expect receive(second.name) == seat_kept(first.name)
 
     near_miss = first.key[..9] + if first.key.ends_with("x") { "y" } else { "x" }
     expect sign_in("eve", "{first.name} {second.key}") == misfit
     expect send("eve", "{first.name} {near_miss}\nzed {first.key}\n") == misfit.repeat(2)
-    expect send("eve", "mary ann\n") == "A name is 1 to 16 letters or digits. What's yours?\n"
+    expect send("eve", "mary ann\n") == bad_name
     guesses = List.filled_by(100, i => "{first.name} {i.zero_pad(10)}\n").join("")
     expect send("eve", guesses) == misfit.repeat(100)
     expect receive(second.name) == ""
@@ -861,18 +904,9 @@ test "wrong keys change nothing, tell nobody and don't lock the player out" with
   })
 }
 
-// Waits until this long after `start`.
-fn wait_until(start: scenarios.Checkpoint, time: Duration) {
-  wait(time - 1ms * (checkpoint().at - start.at))
-}
-
-fn out_of_time(name: Str) -> Text {
-  "{name} is out of time, so the rest of the turn is played at random.\n"
-}
-
 test "dropping and coming back gives no more time for a turn" with scenarios {
   with_server(() => {
-    (first, second) = start_pair_with_keys()
+    (first, second) = start_pair(:private)
     _ = move_once(first.name)
     start = checkpoint()
     wait(1m)
@@ -893,12 +927,12 @@ test "dropping and coming back gives no more time for a turn" with scenarios {
 test "an away player's turns run out, and after five minutes they leave and lose the key"
     with scenarios {
   with_server(() => {
-    (first, second) = start_pair_with_keys()
+    (first, second) = start_pair(:private)
     _ = move_once(first.name)
     start = checkpoint()
     wait(10s)
     close(second.name)
-    expect receive(first.name) == cut_off(second.name)
+    expect receive(first.name) == seat_kept(second.name)
     wait_until(start, 181s)
     heard = receive(first.name)
     expect heard.starts_with(out_of_time(second.name)) and heard.count("\n{second.name} puts ") == 2
@@ -919,7 +953,7 @@ test "an away player's turns run out, and after five minutes they leave and lose
 
 test "a turn that runs out along with the five minutes is still played at random" with scenarios {
   with_server(() => {
-    (first, second) = start_pair_with_keys()
+    (first, second) = start_pair(:private)
 
     // The second player's turn begins two minutes, less a moment, after the drop.
     start = checkpoint()
@@ -935,7 +969,7 @@ test "a turn that runs out along with the five minutes is still played at random
 
 test "a lone player comes back to the same nest, and each drop gets five minutes" with scenarios {
   with_server(() => {
-    ann = Seated { name: "ann", key: arrive_for_key("ann") }
+    ann = new_player("ann")
     opening = send("ann", "start\n")
     board = send("ann", "look\n")
     for _ in 0..2 {
@@ -952,9 +986,7 @@ test "a lone player comes back to the same nest, and each drop gets five minutes
 
 test "a player who's cut off outside a game leaves the room at once, and just once" with scenarios {
   with_server(() => {
-    for name in ["bob", "cy"] { arrive(name) }
-    _ = send("bob", "new\n")
-    _ = send("cy", "join 1\n")
+    _ = gather(["bob", "cy"], :open)
     _ = receive("bob")
     close("cy")
     expect receive("bob") == "cy has left.\n"
@@ -967,8 +999,7 @@ test "a player who's cut off outside a game leaves the room at once, and just on
 test "a player in no room keeps their name for five minutes from the latest drop, unless they quit"
     with scenarios {
   with_server(() => {
-    [cy, ed] = ["cy", "ed"].map(name => Seated { name, key: arrive_for_key(name) })
-      else panic("not two players")
+    (cy, ed) = (new_player("cy"), new_player("ed"))
     arrive("di")
     start = checkpoint()
     for name in ["cy", "ed"] { close(name) }
@@ -993,14 +1024,14 @@ test "a lone player who's disconnected for silence is away too" with scenarios {
     key = arrive_for_key("ann")
     _ = send("ann", "start\n")
     wait(31m)
-    expect receive("ann") == "You've been silent for too long. Goodbye.\n"
+    expect receive("ann") == silent_too_long
     expect sign_in("new", "ann {key}").contains("Your secret loops")
   })
 }
 
 test "a game goes on with everyone away, and its room closes when their time is up" with scenarios {
   with_server(() => {
-    (first, second) = start_pair_with_keys()
+    (first, second) = start_pair(:private)
     for name in ["ann", "bob"] { close(name) }
     wait(4m)
     expect second.come_back("new").starts_with("{second.welcome()}{first.name} puts ")
@@ -1013,7 +1044,7 @@ test "a game goes on with everyone away, and its room closes when their time is 
 
 test "coming back too often holds up only that player, and only for a minute" with scenarios {
   with_server(() => {
-    (first, second) = start_pair_with_keys()
+    (first, second) = start_pair(:private)
     for _ in 0..10 {
       close(first.name)
       expect first.come_back(first.name).starts_with(first.welcome())
@@ -1021,7 +1052,7 @@ test "coming back too often holds up only that player, and only for a minute" wi
 
     close(first.name)
     expect receive(second.name)
-      == "{cut_off(first.name)}{first.name} is back.\n".repeat(10) + cut_off(first.name)
+      == "{seat_kept(first.name)}{first.name} is back.\n".repeat(10) + seat_kept(first.name)
     expect first.come_back("new") == too_often
     expect receive(second.name) == ""
 
@@ -1035,7 +1066,7 @@ test "coming back too often holds up only that player, and only for a minute" wi
 test "when a key and the end of the five minutes coincide, the player is either back or gone"
     with scenarios {
   with_server(() => {
-    (first, second) = start_pair_with_keys()
+    (first, second) = start_pair(:private)
     close(first.name)
     wait(298s)
     _ = receive(second.name)
@@ -1055,19 +1086,12 @@ test "when a key and the end of the five minutes coincide, the player is either 
   })
 }
 
-// Plays games of four until the last move of one is bob's, and stops just before it. Ann's key is
-// returned.
-fn reach_bobs_last_move(names: [Text]) -> Text {
-  keys = names.map(name => arrive_for_key(name))
-  for name in names {
-    _ = send(name, if name == "ann" { "new\n" } else { "join 1\n" })
-  }
-
+// Room 1 plays games of four until the last move of one is bob's, and stops just before it.
+fn reach_bobs_last_move() {
   loop {
-    order = send("ann", "start\n").cut_text("Order of turns: ").1?.cut('.').0 else panic("no order")
-    seats = order.split_text(", ").list()
-    for turn in 0..20 { _ = take_turns(seats[turn % 4]) }
-    if seats[0] == "bob" { return keys[0] }
+    seats = order_of_turns(send("ann", "start\n"))
+    go_round(seats, 5)
+    if seats[0] == "bob" { return }
     _ = take_turns(seats[0])
   }
 }
@@ -1076,11 +1100,11 @@ test "a player who's away at the end gets the ending, and is put out if another 
     with scenarios {
   with_server(() => {
     names: List<Text> = ["ann", "bob", "cy", "di"]
-    ann = Seated { name: "ann", key: reach_bobs_last_move(names) }
+    ann = gather(names, :open)[0]
+    reach_bobs_last_move()
     close("ann")
-    expect receive("bob").ends_with(cut_off("ann"))
-    ending = move_once("bob").cut('\n').1 else panic("no ending")
-    expect ending.starts_with("\nEvery crossing is decided.")
+    expect receive("bob").ends_with(seat_kept("ann"))
+    ending = make_last_move("bob")
     for name in ["cy", "di"] { expect receive(name).ends_with(ending) }
     expect send("bob", "start 2\n") == "There are 3 players here.\n"
     expect receive("cy") == ""
@@ -1091,9 +1115,8 @@ test "a player who's away at the end gets the ending, and is put out if another 
       expect receive("cy") == "ann is back.\n"
     } else {
       for opening in [send("bob", "start\n"), receive("cy"), receive("di")] {
-        order = opening.strip_prefix("ann has left.\n\nThe grass is scattered. Order of turns: ")
-          else panic("ann didn't leave first")
-        expect order.cut('.').0.split_text(", ").map(name => "{name}").sorted() == names[1..]
+        expect opening.starts_with("ann has left.\n\nThe grass is scattered. Order of turns: ")
+        expect order_of_turns(opening).sorted() == names[1..]
       }
 
       expect ann.come_back("new") == "Welcome back, ann.\n{ending}"
@@ -1102,25 +1125,10 @@ test "a player who's away at the end gets the ending, and is put out if another 
   })
 }
 
-// Plays a game of two up to its last move, which is the first player's.
-fn reach_last_move(first: Str, second: Str) {
-  for _ in 0..6 {
-    for name in [first, second] { _ = take_turns(name) }
-  }
-
-  _ = receive(first)
-}
-
-fn make_last_move(connection: Str) -> Text {
-  ending = move_once(connection).cut('\n').1 else panic("no ending")
-  expect ending.starts_with("\nEvery crossing is decided.") and ending.contains(" owned ")
-  ending
-}
-
 test "a player who's cut off just after the last move gets the ending, until they enter a room"
     with scenarios {
   with_server(() => {
-    (first, second) = start_pair_with_keys()
+    (first, second) = start_pair(:private)
     reach_last_move(first.name, second.name)
     ending = make_last_move(first.name)
     close(second.name)
@@ -1140,11 +1148,11 @@ test "a player who's cut off just after the last move gets the ending, until the
 test "a stranger's new game takes neither an away player's five minutes nor their ending"
     with scenarios {
   with_server(() => {
-    (first, second) = start_pair_with_keys(is_private: false)
+    (first, second) = start_pair(:open)
     reach_last_move(first.name, second.name)
     start = checkpoint()
     close(second.name)
-    expect receive(first.name) == cut_off(second.name)
+    expect receive(first.name) == seat_kept(second.name)
     ending = make_last_move(first.name)
     _ = send(first.name, "leave\n")
 
@@ -1166,9 +1174,6 @@ test "a stranger's new game takes neither an away player's five minutes nor thei
     expect receive("eve") == ""
   })
 }
-
-const not_plain = "A message is up to 200 plain characters.\n"
-const nobody = "Nobody by that name is connected.\n"
 
 test "a message keeps its capitals and inner spaces, and only its player hears it" with scenarios {
   with_server(() => {
@@ -1273,15 +1278,9 @@ test "a message with no spaces is cut at 80 columns, and is still one of the ten
 
 test "messages during a game don't touch the turn clock, whoever's turn it is" with scenarios {
   with_server(() => {
-    names = ["ann", "bob", "cy"]
-    for i, name in names {
-      arrive(name)
-      _ = send(name, if i == 0 { "new\n" } else { "join 1\n" })
-    }
-
-    order = send("ann", "start\n").cut_text("Order of turns: ").1?.cut('.').0 else panic("no order")
+    (first, second, third) = start_trio()
     start = checkpoint()
-    [first, second, third] = order.split_text(", ").list() else panic("not three birds")
+    names = [first, second, third]
     for name in names { _ = receive(name) }
     wait_until(start, 1m)
     expect send(second, "tell {first} your move\n") == "You told {first}.\n"
@@ -1307,7 +1306,7 @@ test "an away player gets no messages, and none is repeated when they come back"
     expect send("bob", "tell ann good luck\n") == "You told ann.\n"
     expect receive("ann") == "bob tells you: good luck\n"
     close("ann")
-    expect receive("bob") == cut_off("ann")
+    expect receive("bob") == seat_kept("ann")
     expect send("bob", "tell ann hello?\n") == nobody
 
     expect sign_in("new", "ann {key}") == "Welcome back, ann.\nYou're in room 1: ann, bob.\n{board}"
@@ -1341,7 +1340,7 @@ test "a stranger can't take the name of a friend who's cut off between games, to
     with scenarios {
   with_server(() => {
     arrive("ann")
-    bob = Seated { name: "bob", key: arrive_for_key("bob") }
+    bob = new_player("bob")
     code = open_private("ann", 1)
     _ = send("bob", "join 1 {code}\n")
     _ = receive("ann")
@@ -1356,8 +1355,6 @@ test "a stranger can't take the name of a friend who's cut off between games, to
     expect send("new", "join 1 {code}\n") == "You're in room 1: ann, bob.\n"
   })
 }
-
-const too_many = "bob has had too many messages. Try again in a minute.\n"
 
 test "a player hears ten messages a minute from all senders together, even if they come back"
     with scenarios {
@@ -1406,8 +1403,8 @@ test "of the messages that are sent at once, ten are heard, each under its sende
 test "a stranger can't use up the ten messages of a private room's member, or learn of them"
     with scenarios {
   with_server(() => {
-    for name in ["ann", "bob", "eve"] { arrive(name) }
-    _ = send("bob", "join 1 {open_private("ann", 1)}\n")
+    _ = gather(["ann", "bob"], :private)
+    arrive("eve")
     _ = receive("ann")
     expect send("eve", "tell bob hi\n".repeat(10)) == nobody.repeat(10)
     expect send("ann", "tell bob hi\n".repeat(11)) == "You told bob.\n".repeat(10) + too_many
@@ -1431,23 +1428,23 @@ fn arrive_and_drop(machine: Str, name: Str) -> Text {
 // The stranger's players start no games, which would make this far slower. slow/away.stet's do.
 test "with 10,000 away from one address, a player at another is still kept" with scenarios {
   set_time_limit(300s)
-  scenarios.run(main, settings: ["--listen", "0.0.0.0:8090"], () => {
+  with_server(host: "0.0.0.0", () => {
     keys = List.filled_by(10_001, i => arrive_and_drop("stranger", "p{i}"))
     wait(1s)
     expect sign_in("last", "p10000 {keys[10_000]}") == misfit
 
-    (first, second) = start_pair_with_keys()
+    (first, second) = start_pair(:private)
     board = send(first.name, "look\n")
     close(first.name)
-    expect receive(second.name) == cut_off(first.name)
+    expect receive(second.name) == seat_kept(first.name)
     expect first.come_back("new") == first.welcome() + board
     expect sign_in("earliest", "p0 {keys[0]}") == "Welcome back, p0.\n"
   })
 }
 
 // Ann and bob play a whole game in open room 1. Returns ann, and the ending that both have heard.
-fn finish_open_game() -> (Seated, Text) {
-  (first, second) = start_pair_with_keys(is_private: false)
+fn finish_open_game() -> (Player, Text) {
+  (first, second) = start_pair(:open)
   reach_last_move(first.name, second.name)
   ending = make_last_move(first.name)
   expect receive(second.name).ends_with(ending)
@@ -1484,7 +1481,7 @@ test "neither a key nor an ending passes to the name's next owner" with scenario
     expect ann.come_back("new") == "Welcome back, ann.\n{ending}"
     expect send("new", "quit\n") == "Goodbye.\n"
 
-    next_owner = Seated { name: "ann", key: arrive_for_key("ann") }
+    next_owner = new_player("ann")
     close("ann")
     expect ann.come_back("old-key") == misfit
     expect next_owner.come_back("new-key") == "Welcome back, ann.\n"
@@ -1493,7 +1490,7 @@ test "neither a key nor an ending passes to the name's next owner" with scenario
 
 test "a private room closes when its only member is cut off outside a game" with scenarios {
   with_server(() => {
-    ann = Seated { name: "ann", key: arrive_for_key("ann") }
+    ann = new_player("ann")
     code = open_private("ann", 1)
     close("ann")
     expect ann.come_back("new") == "Welcome back, ann.\n"
@@ -1504,7 +1501,7 @@ test "a private room closes when its only member is cut off outside a game" with
 
 test "a player who left a game before being cut off has no seat to come back to" with scenarios {
   with_server(() => {
-    (first, second) = start_pair_with_keys(is_private: false)
+    (first, second) = start_pair(:open)
     expect take_turns(first.name).ends_with("It's {second.name}'s turn.\n")
     expect send(second.name, "leave\n").ends_with("You've left room 1.\n")
     expect receive(first.name).starts_with("{second.name} has left.\n")
