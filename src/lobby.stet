@@ -1,7 +1,13 @@
 // The state that all connections share. A change runs on a draft, so if it fails or panics, the
 // state stays as it was and the other connections carry on. This file has the state and hands out
 // the commands, and each part has one subject.
-part lobby/sessions, lobby/drops, lobby/rooms, lobby/messages, lobby/clocks, lobby/outboxes
+part lobby/sessions
+part lobby/drops
+part lobby/endings
+part lobby/rooms
+part lobby/messages
+part lobby/clocks
+part lobby/outboxes
 
 import rate_limit
 import shared_state { SharedState, Table, Tx, Visitor }
@@ -24,7 +30,7 @@ data Player {
   status: Status = :connected,
   outbox: Outbox = Outbox {},
   room: Size? = none,
-  kept_ending: Text? = none,  // from the room that they were put out of, until they enter one
+  kept_ending: Text? = none,  // See `Lobby.ending_for`.
   returns: rate_limit.Window = rate_limit.Window.new(),
   messages_heard: rate_limit.Window = rate_limit.Window.new(),
 }

@@ -224,3 +224,20 @@ fn Lobby.give_key(edit self, name: Str, owner: Str) {
 
   expect is_back == (owner == name and may_return)
 }
+
+// Steps alone would seldom finish a game while someone is away.
+type Stage = playing | over | over_without(Who)
+
+// Three players are in one game, a fourth is in another, and the fifth is in no room.
+fn lobby_with_two_games(stage: Stage) -> Lobby {
+  var state = lobby_with(everyone(), [
+    ("ann", "new"),
+    ("bob", "join 1"),
+    ("cy", "join 1"),
+    ("ann", "start"),
+    ("dee", "start"),
+  ])
+  if stage is :over_without(who) { state.cut_off(who.name) }
+  if stage is not :playing { state.stall(most_turns) }
+  state
+}

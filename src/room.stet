@@ -28,16 +28,25 @@ pub data Member { name: Text, id: Size }
 // What was said when a game ended, and to which players.
 data Ending { text: Text, seated: List<Member> }
 
-// While there's a round, every member has a seat in it.
+// While a round is being played, every member has a seat in it.
+type Stage = before_first_game | playing(Round) | ended(Ending)
+
+// Every game ends here, so this follows each change to a round. It isn't a method of Room, since a
+// room with a finished round breaks its claim, and can't be passed even to its own methods.
+fn Stage.end_if_over(edit self, edit notices: List<Notice>, seated: [Member]) {
+  if self is :playing(current) and current.is_over() {
+    self = :ended(Ending { text: current.announce_ending(edit notices), seated })
+  }
+}
+
 pub type Room {
   members: List<Member> = [],
   code: Text?,  // An open room has none.
-  round: Round? = none,
-  last_ending: Ending? = none,
+  stage: Stage = :before_first_game,
   joins: rate_limit.Window = rate_limit.Window.new(),
 }
   // A room never keeps a game that's over, or one that has stopped at a computer bird's turn.
-  claim if @round is some(current) { waits_for_player(current) }
+  claim if @stage is :playing(current) { waits_for_player(current) }
   // Whoever comes, goes or plays, a room keeps its code.
   claim every method { @code == old @code }
 
@@ -58,7 +67,7 @@ pub fn Room.names(self) -> List<Text> { @members.map(member => member.name) }
 
 pub fn Room.is_empty(self) -> Bool { @members.is_empty() }
 
-pub fn Room.is_playing(self) -> Bool { @round is not none }
+pub fn Room.is_playing(self) -> Bool { @stage is :playing(_) }
 
 // Tells the other members what has become of this one.
 pub fn Room.announce(self, edit notices: List<Notice>, name: Str, news: Str) {
@@ -69,10 +78,10 @@ pub fn Room.announce(self, edit notices: List<Notice>, name: Str, news: Str) {
   }
 }
 
-pub fn Room.has_free_seat(self) -> Bool { @round is none and @members.size < max_birds }
+pub fn Room.has_free_seat(self) -> Bool { not @is_playing() and @members.size < max_birds }
 
 pub fn Room.join(edit self, edit notices: List<Notice>, member: Member) fails Rejected {
-  if @round is not none {
+  if @is_playing() {
     fail Rejected { message: "That room is in the middle of a game." }
   }
 
@@ -90,65 +99,52 @@ pub fn Room.leave(edit self, edit notices: List<Notice>, name: Str) {
   @announce(edit notices, name, "has left.")
 
   // A game that nobody would see isn't played out, since thousands of them may be left at once.
-  if @members.is_empty() { @round = none }
-  if edit @round is some(current) { current.replace_player(edit notices, name) }
-  clear_if_over(edit @round, edit @last_ending, @members)
+  if @members.is_empty() { @stage = :before_first_game }
+  if edit @stage is :playing(current) { current.replace_player(edit notices, name) }
+  @stage.end_if_over(edit notices, @members)
 }
 
-// Shows a member who has come back where things stand.
-pub fn Room.catch_up(self, edit notices: List<Notice>, member: Member) {
-  to = member.name
-  if @round is some(current) {
-    if current.moves != "" { notices.push(Notice { to, text: current.moves.trim_end() }) }
-    current.look(edit notices, to)
-  } else if @ending_for(member) is some(text) {
-    notices.push(Notice { to, text })
-  }
+// Shows a member who has come back the game that's being played, if there is one.
+pub fn Room.catch_up(self, edit notices: List<Notice>, name: Str) {
+  if @stage is :playing(current) { current.catch_up(edit notices, name) }
 }
 
-// The ending of the last game that was finished, if this member had a seat at its end.
-pub fn Room.ending_for(self, member: Member) -> Str? {
-  ending = try @last_ending
-  if ending.seated.has(member) { ending.text } else { none }
+// Between games, the last one's ending, if this member had a seat at its end.
+pub fn Room.ending_for(self, member: Member) -> Text? {
+  if @stage is :ended(ending) and ending.seated.has(member) { ending.text } else { none }
 }
 
 // With no `birds`, the members play each other, or a lone member plays one computer bird.
 pub fn Room.start(edit self, edit notices: List<Notice>, birds: BirdCount?) fails Rejected {
-  if @round is not none { fail Rejected { message: "The game has already started." } }
+  if @is_playing() { fail Rejected { message: "The game has already started." } }
   count = birds else BirdCount(max(2, @members.size))
   if count < @members.size {
     fail Rejected { message: "There are {@members.size} players here." }
   }
 
-  @round = Round.start(edit notices, @names(), count)
-  clear_if_over(edit @round, edit @last_ending, @members)
+  @stage = :playing(Round.start(edit notices, @names(), count))
+  @stage.end_if_over(edit notices, @members)
 }
 
 pub fn Room.look(self, edit notices: List<Notice>, name: Str) fails Rejected {
-  (@round else fail no_game()).look(edit notices, name)
+  :playing(current) = @stage else fail no_game()
+  current.look(edit notices, name)
 }
 
 pub fn Room.play(edit self, edit notices: List<Notice>, name: Str, choice: Choice) fails Rejected {
-  edit current = @round else fail no_game()
+  :playing(current) = edit @stage else fail no_game()
   current.play(edit notices, name, choice)
-  clear_if_over(edit @round, edit @last_ending, @members)
+  @stage.end_if_over(edit notices, @members)
 }
 
 // A player who keeps nobody waiting may think for as long as they like.
 pub fn Room.is_overdue(self, now: MonotonicTime) -> Bool {
-  @members.size > 1 and @round is some(current) and current.is_overdue(now)
+  @members.size > 1 and @stage is :playing(current) and current.is_overdue(now)
 }
 
 pub fn Room.finish_turn(edit self, edit notices: List<Notice>) {
-  if edit @round is some(current) { current.finish_turn(edit notices) }
-  clear_if_over(edit @round, edit @last_ending, @members)
-}
-
-fn clear_if_over(edit played: Round?, edit last_ending: Ending?, seated: [Member]) {
-  if played is some(current) and current.is_over() {
-    last_ending = Ending { text: current.ending(), seated }
-    played = none
-  }
+  if edit @stage is :playing(current) { current.finish_turn(edit notices) }
+  @stage.end_if_over(edit notices, @members)
 }
 
 fn no_game() -> Rejected {

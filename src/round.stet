@@ -23,7 +23,7 @@ pub type Round {
   birds: List<Bird>,
   rng: random.Rng,
   turn_began: MonotonicTime,
-  pub readonly moves: Text = "",  // a line for each move so far, as it was announced
+  moves: Text = "",  // a line for each move so far, as it was announced
 }
   // Whoever moves, stalls or leaves, a crossing that has been decided never changes.
   claim every method { keeps_decisions(old @game.nest, @game.nest) }
@@ -105,6 +105,12 @@ pub fn Round.look(self, edit notices: List<Notice>, name: Str) {
   claim every notice in notices[old notices.size..] { notice.to == name }
 
   @show_board(edit notices, @seat_of(name))
+}
+
+// Repeats every move so far to a player who has come back, and shows them their board.
+pub fn Round.catch_up(self, edit notices: List<Notice>, name: Str) {
+  if @moves != "" { notices.push(Notice { to: name, text: @moves.trim_end() }) }
+  @look(edit notices, name)
 }
 
 // A board has a secret in it, so it's drawn and addressed in one place, and never returned.
@@ -257,14 +263,14 @@ fn Round.play_for(edit self, edit notices: List<Notice>, seat: Seat, move: Move)
   @apply(edit notices, seat, move) catch _ { panic("a move that the server picked was refused") }
 }
 
-// Carries on to the next player's turn, or to the end of the game.
+// Carries on to the next player's turn. If there's none, the room ends the game.
 fn Round.pass_turn(edit self, edit notices: List<Notice>) {
   claim @is_over() or waits_for_player(self)
   claim @game.nest.undecided_count() <= old @game.nest.undecided_count()
 
   @play_computers(edit notices)
   @turn_began = Clock.monotonic()
-  mover = @game.seat_to_move() else return @tell_all(edit notices, @ending())
+  mover = @game.seat_to_move() else return
   for seat in 0..@birds.size {
     if seat == mover {
       @show_board(edit notices, seat)
@@ -321,7 +327,16 @@ pub fn Round.replace_player(edit self, edit notices: List<Notice>, name: Str) {
   if @mover() == seat { @pass_turn(edit notices) }
 }
 
-pub fn Round.ending(self) -> Text {
+// Tells every player how the game ended, and returns that for the room to keep.
+pub fn Round.announce_ending(self, edit notices: List<Notice>) -> Text {
+  proved require @is_over()
+
+  ending = @ending()
+  @tell_all(edit notices, ending)
+  ending
+}
+
+fn Round.ending(self) -> Text {
   proved require @is_over()
 
   nest = @game.nest

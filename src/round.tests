@@ -115,7 +115,7 @@ fn Round.any_step(self, edit rng: random.Rng) -> Step {
   }
 }
 
-// Returns what everyone is told, including any rejection.
+// Returns what everyone is told, including any rejection. Like a room, it announces the ending.
 fn Round.take_step(edit self, step: Step) -> List<Notice> {
   var notices = List<Notice>()
   match step {
@@ -131,6 +131,7 @@ fn Round.take_step(edit self, step: Step) -> List<Notice> {
     :leave(seat) => @replace_player(edit notices, @birds[seat].name)
   }
 
+  if @is_over() { _ = @announce_ending(edit notices) }
   notices
 }
 

@@ -59,14 +59,6 @@ fn Lobby.keep_seat(edit self, edit tx: Tx, name: Str) {
   @announce(edit tx, name, "is cut off. The seat is kept for {away_minutes} minutes.")
 }
 
-// Takes an away player out of their room between games. The room may close or play again before
-// they're back, so they take its ending with them.
-fn Lobby.leave_room_with_ending(edit self, edit tx: Tx, name: Str, number: Size) {
-  ending: Text? = @rooms.at(number).ending_for(@member(name))
-  @players.at_to_edit(name).kept_ending = ending
-  @leave_room(edit tx, name, number)
-}
-
 fn Player.is_gone_too_long(self, now: MonotonicTime) -> Bool {
   @status is :away(since, _) and now - since >= 1m * away_minutes
 }

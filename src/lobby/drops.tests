@@ -133,23 +133,6 @@ fn Lobby.board_kept_for(self, name: Str) -> List<Notice> {
   notices
 }
 
-// Steps alone would seldom finish a game while someone is away.
-type Stage = playing | over | over_without(Who)
-
-// Three players are in one game, a fourth is in another, and the fifth is in no room.
-fn lobby_with_two_games(stage: Stage) -> Lobby {
-  var state = lobby_with(everyone(), [
-    ("ann", "new"),
-    ("bob", "join 1"),
-    ("cy", "join 1"),
-    ("ann", "start"),
-    ("dee", "start"),
-  ])
-  if stage is :over_without(who) { state.cut_off(who.name) }
-  if stage is not :playing { state.stall(most_turns) }
-  state
-}
-
 test "whoever drops or comes back, rooms and counts stay right, and keys stay secret" (
   stage: Stage,
   draws: List<(Who, DropStep, RoomStep, Few)>,
@@ -187,39 +170,5 @@ test "whoever drops or comes back, rooms and counts stay right, and keys stay se
     }
 
     state.drain_all()
-  }
-}
-
-// What the player would be told on coming back now, below the welcome and their room.
-fn recap_for(take state: Lobby, name: Str) -> Text {
-  state.players.at_to_edit(name).returns = rate_limit.Window.new()
-  recap = state.bring_back(name).strip_prefix("Welcome back, {name}.\n") else panic("no welcome")
-  if state.players.at(name).room is none { return recap }
-  recap.cut('\n').1 else panic("no room")
-}
-
-// The model is what each player in no room is owed.
-test "however a player is put out, they're owed what they'd have got, until they enter a room" (
-  stage: Stage,
-  draws: List<(Who, DropStep, RoomStep, Few)>,
-) {
-  var state = lobby_with_two_games(stage), owed = Map<Who, Text>()
-  for (who, usual, rare, roll) in draws {
-    step = mostly(usual, rare, roll)
-    was = copy state
-    _ = state.take_step(who.name, step)
-    for other in Who.all {
-      name = other.name
-      _ = state.drain(name)
-      if state.players.at(name).room is not none or state.key_of(name) != was.key_of(name) {
-        _ = owed.swap_remove(other)
-      } else if was.players.at(name).room is not none and state.is_away(name) {
-        owed[other] = recap_for(was, name)
-      }
-
-      if state.players.at(name).room is none {
-        expect recap_for(state, name) == (owed.get(other) else "")
-      }
-    }
   }
 }

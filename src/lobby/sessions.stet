@@ -87,11 +87,11 @@ fn Lobby.queue_recap(edit self, edit tx: Tx, name: Str) {
   if @players.at(name).room is some(number) {
     @queue(edit tx, name, @whereabouts(number))
     var notices = List<Notice>()
-    @rooms.at(number).catch_up(edit notices, @member(name))
+    @rooms.at(number).catch_up(edit notices, name)
     @deliver(edit tx, notices)
-  } else if @players.at(name).kept_ending is some(ending) {
-    @queue(edit tx, name, ending)
   }
+
+  if @ending_for(name) is some(ending) { @queue(edit tx, name, ending) }
 }
 
 fn Lobby.open_session(edit self, name: Str) -> Session {

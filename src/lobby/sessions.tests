@@ -51,30 +51,3 @@ test "the moves are repeated as they were announced, whoever has those seats now
   board = state.type_line("p0", "look")
   expect state.bring_back("p0") == "Welcome back, p0.\nYou're in room 1: p0, p1.\n{moves}{board}"
 }
-
-test "between games, the last ending is repeated just to those who had a seat when it ended" {
-  var state = lobby_in_play(4)
-  _ = state.type_line("p3", "leave")
-  ending = state.stall_to_the_end("p0")
-  expect ending.ends_with("Type start to play again.\n")
-
-  // p1 goes out and comes in again. p2 is now someone else, and p3 left before the end.
-  _ = state.type_line("p1", "leave")
-  expect state.bring_back("p1") == "Welcome back, p1.\n"
-  _ = state.take_step("p2", :lose_name)
-  for name in ["p1", "p2", "p3"] { _ = state.type_line(name, "join 1") }
-  place = "You're in room 1: p0, p1, p2, p3.\n"
-  for name in ["p0", "p1"] {
-    expect state.bring_back(name) == "Welcome back, {name}.\n{place}{ending}"
-  }
-
-  for name in ["p2", "p3"] {
-    expect state.bring_back(name) == "Welcome back, {name}.\n{place}"
-  }
-
-  _ = state.type_line("p0", "start")
-  board = state.type_line("p0", "look")
-  expect state.bring_back("p0") == "Welcome back, p0.\n{place}{board}"
-  next_ending = state.stall_to_the_end("p0")
-  expect state.bring_back("p2") == "Welcome back, p2.\n{place}{next_ending}"
-}
