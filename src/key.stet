@@ -1,16 +1,16 @@
 // The key with which a player comes back. Its text is private to this module, and comes out only in
 // the reminder.
 import sha256
-import ./room
+import ./random_code { fresh_code }
 
 pub type PlayerKey { text: Text }
 
 pub spec fn text_of(key: PlayerKey) -> Text { key.text }
 
 pub fn PlayerKey.new() -> PlayerKey {
-  claim last room.fresh_code returned code and text_of(result) == code
+  claim last fresh_code returned code and text_of(result) == code
 
-  PlayerKey { text: room.fresh_code() }
+  PlayerKey { text: fresh_code() }
 }
 
 pub fn PlayerKey.fits(self, given: Str) -> Bool {

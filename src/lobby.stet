@@ -13,9 +13,11 @@ import rate_limit
 import shared_state { SharedState, Table, Tx, Visitor }
 import tasks
 import ./away { AwayCounts, Source, away_minutes }
-import ./command { Command, Message, Rejected }
+import ./command { Command, Rejected }
+import ./help
 import ./key { PlayerKey }
-import ./message { as_heard, is_printable }
+import ./message { Message, as_heard, is_printable }
+import ./random_code { fresh_code }
 import ./room { Member, Room }
 import ./round { Notice }
 import ./scatter { BirdCount }
@@ -99,19 +101,19 @@ fn Lobby.run(edit self, edit tx: Tx, name: Str, order: Command) fails Rejected {
 
   // A room that's asked for as private is private, with a code that nobody could have known.
   claim if succeeds and order is :new_private {
-    last room.fresh_code returned code and room.code_of(@rooms.at(@room_of(name))) == code
+    last fresh_code returned code and room.code_of(@rooms.at(@room_of(name))) == code
   }
 
   match order {
-    :help => @queue(edit tx, name, command.help_text)
-    :rules => @queue(edit tx, name, command.rules_text)
+    :help => @queue(edit tx, name, help.commands)
+    :rules => @queue(edit tx, name, help.rules)
     :list => @queue(edit tx, name, @room_list())
     :new => {
       number = @open_room(edit tx, name, none)
       @queue(edit tx, name, "You're in room {number}. Friends can type: join {number}")
     }
     :new_private => {
-      code = room.fresh_code()
+      code = fresh_code()
       number = @open_room(edit tx, name, code)
       @queue(
         edit tx,

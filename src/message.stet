@@ -1,7 +1,13 @@
-// Lays a message out for the player who hears it. A terminal would wrap a long line into rows that
-// have no name on them, where the sender could write someone else's.
-import ./command { Message }
+// What a message may hold, and how it's laid out for the player who hears it.
 
+pub const max_message_size = 200
+
+// Another player's terminal shows this, so it mustn't be able to drive one or to begin a new line.
+pub type Message = Text
+  where it.size <= max_message_size and it.bytes.all(byte => byte is ' '..='~')
+
+// A terminal would wrap a longer line into rows that have no name on them, where the sender could
+// write someone else's.
 const max_columns = 80
 
 pub spec fn is_printable(byte: u8) -> Bool { 0x20 <= byte <= 0x7e }

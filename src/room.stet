@@ -1,6 +1,5 @@
 // A room of players, who play one game after another. Its methods use no socket. They add what each
 // player is told to `notices`.
-import clock
 import rate_limit
 import sha256
 import ./command { Choice, Rejected }
@@ -9,18 +8,6 @@ import ./scatter { BirdCount, max_birds }
 
 // Each visit is announced, so without a limit, a stranger could fill the members' outboxes.
 const join_limit = rate_limit.WindowLimit { n: 30, per: 1m }
-
-pub const code_size = 10
-
-// Draws a private room's code, or a player's key. It's lowercase letters and digits.
-pub fn fresh_code() -> Text {
-  // It comes from the system's random source, and is one of too many to search.
-  claim last clock.random_id(limit) returned drawn
-    and limit >= 1 << 51
-    and result == drawn.to_radix(36, code_size)
-
-  clock.random_id(36.pow(code_size)).to_radix(36, code_size)
-}
 
 // A name passes to someone else once it's freed, but an id never does.
 pub data Member { name: Text, id: Size }

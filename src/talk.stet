@@ -7,7 +7,7 @@ import server/listener
 import ./away { Source }
 import ./command { Rejected }
 import ./lobby { Session, Shared }
-import ./room
+import ./random_code
 
 const max_line_size = 256
 const max_name_size = 16
@@ -110,7 +110,7 @@ fn sign_in(line: Str) -> Session fails Rejected {
   match line.lower_ascii().words().list() {
     [name] if is_name(name) =>
       shared_state.change(Shared, (state, tx) => state.arrive(edit tx, name))
-    [name, key] if is_name(name) and key.size == room.code_size and is_plain(key) =>
+    [name, key] if is_name(name) and random_code.is_well_formed(key) =>
       shared_state.change(Shared, (state, tx) => state.come_back(edit tx, name, key))
     else => fail Rejected {
       message: "A name is 1 to {max_name_size} letters or digits. What's yours?",
@@ -119,9 +119,9 @@ fn sign_in(line: Str) -> Session fails Rejected {
 }
 
 // Other players see a name, so it mustn't be able to pass for a message or to drive a terminal.
-fn is_name(text: Str) -> Bool { 1 <= text.size <= max_name_size and is_plain(text) }
-
-fn is_plain(text: Str) -> Bool { text.bytes.all(byte => byte is 'a'..='z' | '0'..='9') }
+fn is_name(text: Str) -> Bool {
+  1 <= text.size <= max_name_size and text.bytes.all(byte => byte is 'a'..='z' | '0'..='9')
+}
 
 // The listener calls this whenever a connection ends, unless handle_connection returned normally.
 pub fn send_goodbye(socket: net.Conn, reason: listener.EndReason) {

@@ -26,7 +26,7 @@ pub fn Lobby.arrive(edit self, edit tx: Tx, name: Str) -> Session fails Rejected
   @players.put(name, Player { id: session.number, key: PlayerKey(), session: session.number })
   @queue(edit tx, name, "Hello, {name}.")
   @queue_key(edit tx, name)
-  @queue(edit tx, name, command.help_text)
+  @queue(edit tx, name, help.commands)
   session
 }
 
