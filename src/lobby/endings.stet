@@ -12,6 +12,8 @@ fn Lobby.ending_for(self, name: Str) -> Text? {
 // Takes an away player out of their room between games. The room may close or play again before
 // they're back, so they take its ending with them. One who types `leave` takes none.
 fn Lobby.leave_room_with_ending(edit self, edit tx: Tx, name: Str, number: Size) {
+  claim every anyone: Text { keeps_place(old self, self, anyone) }
+
   ending = @ending_for(name)
   @players.at_to_edit(name).kept_ending = ending
   @leave_room(edit tx, name, number)
